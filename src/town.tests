@@ -1,0 +1,29 @@
+test "friendship is mutual, and only between neighbors" (number: Int) {
+  town = Town.numbered(number)
+  for who in Resident.all {
+    for friend in town.character(who).friends {
+      expect friend != who and town.are_friends(friend, who)
+      expect (Int(who) / 5 - Int(friend) / 5).abs() <= 1
+      expect (Int(who) % 5 - Int(friend) % 5).abs() <= 1
+    }
+  }
+}
+
+test "the story could reach everyone" (number: Int) {
+  town = Town.numbered(number)
+  expect town.is_connected()
+  expect town.characters.all(character => character.need <= character.friends.size)
+}
+
+test "every town has the same mix of people" (number: Int) {
+  characters = Town.numbered(number).characters
+  expect characters.count(character => character.reads_paper) == 3
+  expect characters.count(character => character.trusts_clerk) == 9
+  expect characters.count(character => character.need == 1) == 6
+  expect characters.count(character => character.need == 3) == 5
+}
+
+expect not Town.of_strangers().is_connected()
+expect Town.numbered(1) == Town.numbered(1) and Town.numbered(1) != Town.numbered(2)
+expect Set.of(Resident.all.map(who => who.name[0])).size == population
+expect Resident.all.all(who => who.title.lower_ascii() == who.name)
