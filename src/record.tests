@@ -1,5 +1,4 @@
-const geese: Belief = :believes(:three_geese)
-const no_geese: Belief = :denies(:three_geese)
+import ./fixtures { geese, no_geese }
 
 fn Record.say(edit self, speaker: Speaker, listener: Resident, belief: Belief) {
   @add(Conversation { day: 1, hour: :morning, speaker, listener, belief })
