@@ -1,0 +1,34 @@
+import ./fixtures { geese, lane, more_geese, no_geese, record_of }
+
+// Basil brings Agnes the correction to the first version.
+fn basil_calls(agnes: Belief, basil: Belief) -> (Outcome, Belief) {
+  var record = record_of([agnes, basil])
+  correction = Correction { listener: :agnes, version: :three_geese, messenger: :friend(:basil) }
+  outcome = deliver(lane([:agnes, :basil], 1), edit record, correction, 2)
+  (outcome, record.belief(:agnes))
+}
+
+expect basil_calls(geese, no_geese) == (:recanted, no_geese)
+expect basil_calls(:unconvinced, no_geese) == (:forewarned, no_geese)
+expect basil_calls(:denies(:four_geese), no_geese) == (:forewarned, no_geese)
+expect basil_calls(no_geese, no_geese) == (:knew_already, no_geese)
+expect basil_calls(more_geese, no_geese) == (:missed(:four_geese), more_geese)
+expect basil_calls(geese, more_geese) == (:messenger_turned, geese)
+
+test "a messenger has to be trusted, and to hold the same correction" {
+  var town = lane([:agnes, :basil, :clara], 1)
+  town.character(:basil).trusts_clerk = true
+  record = record_of([no_geese])
+  expect messengers(town, record, :basil, :three_geese) == [:clerk, :friend(:agnes)]
+  expect messengers(town, record, :basil, :four_geese) == [:clerk]
+  expect messengers(town, record, :clara, :three_geese).is_empty()
+}
+
+test "corrections arrive in the order that they were sent" {
+  var town = Town.of_strangers(), record = record_of([geese])
+  town.character(:agnes).trusts_clerk = true
+  first = Correction { listener: :agnes, version: :four_geese, messenger: :clerk }
+  second = Correction { ..first, version: :three_geese }
+  outcomes = deliver_all(town, edit record, [first, second], 2).map(delivery => delivery.outcome)
+  expect outcomes == [:missed(:three_geese), :recanted] and record.belief(:agnes) == no_geese
+}
