@@ -1,0 +1,214 @@
+// The contest: whose turn it is, and what they may do with it. People and the computer both play
+// through `Game.visit` and `Game.end_turn`.
+import ./cascade
+import ./post { Correction, Delivery }
+import ./record { Conversation, Record }
+import ./story { Belief, Version }
+import ./town { Resident, Town, population }
+
+pub const campaign_days = 7
+pub const majority = population / 2 + 1
+
+pub table Role | title: Str | visits_per_day: Size {
+  gossip       | "Gossip"   | 2
+  clerk        | "Clerk"    | 3
+}
+
+pub type Visit =
+  | tell(listener: Resident, version: Version)
+  | embellish(believer: Resident)
+  | correct(Correction)
+
+pub data DiaryEntry { day: Int, role: Role, visit: Visit }
+
+pub type Refusal =
+  | wrong_role
+  | no_visits_left
+  | not_invented(Version)
+  | not_open(Resident)
+  | too_few_voices(Resident, Version)
+  | not_a_believer(Resident)
+  | no_embellishments_left
+  | knows_already(Resident)
+  | already_sent(Resident)
+  | untrusted_messenger(Correction)
+  | unwilling_messenger(Correction)
+
+// What happened between one turn and the next.
+pub data News { overnight: List<Conversation> = [], deliveries: List<Delivery> = [] }
+
+pub type Game {
+  pub readonly town: Frozen<Town>,
+  pub readonly record: Record,
+  pub readonly day: Int = 1,
+  pub readonly turn: Role = :gossip,
+  pub readonly newest: Version = :three_geese,
+  pub readonly on_the_road: List<Correction> = [],
+  pub readonly diary: List<DiaryEntry> = [],
+}
+  claim every day: Int {
+    spent(@diary, day, :gossip) <= 2 and spent(@diary, day, :clerk) <= 3
+  }
+  claim every sent in @on_the_road { post.is_trusted(@town, sent.listener, sent.messenger) }
+
+  // Nobody stops believing in the geese unless they were sent a correction to their own version.
+  claim every method {
+    every who: Resident {
+      if (old self).belief(who) is :believes(version) and @belief(who) is not :believes(_) {
+        post.answers(old @on_the_road, who, version)
+      }
+    }
+  }
+
+  // Nobody comes to hold a correction unless it was already on the road to them.
+  claim every method {
+    every who: Resident {
+      if @belief(who) is :denies(version) and (old self).belief(who) != :denies(version) {
+        post.answers(old @on_the_road, who, version)
+      }
+    }
+  }
+
+spec fn spent(diary: [DiaryEntry], day: Int, role: Role) -> Int {
+  diary.count(entry => entry.day == day and entry.role == role)
+}
+
+pub fn Game.new(take town: Town) -> Game {
+  var record = Record.new()
+  for listener in Resident.all {
+    if not town.character(listener).reads_paper { continue }
+    record.add(Conversation {
+      day: 1,
+      hour: :morning,
+      speaker: :paper,
+      listener,
+      belief: :believes(:three_geese),
+    })
+  }
+
+  Game { town: Frozen.of(town), record }
+}
+
+pub fn Game.belief(self, who: Resident) -> Belief { @record.belief(who) }
+
+pub fn Game.believer_count(self) -> Size { Resident.all.count(who => @belief(who) is :believes(_)) }
+
+pub fn Game.leader(self) -> Role {
+  if @believer_count() >= majority { :gossip } else { :clerk }
+}
+
+pub fn Game.is_election_day(self) -> Bool { @day > campaign_days }
+
+// Election day has a morning with no visits, so that the last corrections arrive before the vote.
+pub fn Game.is_over(self) -> Bool { @is_election_day() and @turn == :clerk }
+
+pub fn Game.versions(self) -> List<Version> {
+  Version.all.filter(version => Int(version) <= Int(@newest))
+}
+
+pub fn Game.embellishments_left(self) -> Int { Version.all.size - @newest.number() }
+
+pub fn Game.visits_left(self) -> Int {
+  if @is_election_day() { return 0 }
+  @turn.visits_per_day - @diary.count(entry => entry.day == @day and entry.role == @turn)
+}
+
+pub fn Game.refusal(self, visit: Visit) -> Refusal? {
+  if @visits_left() <= 0 { return :no_visits_left }
+  match (@turn, visit) {
+    (:gossip, :tell(listener, version)) => @refusal_to_tell(listener, version)
+    (:gossip, :embellish(believer)) => @refusal_to_embellish(believer)
+    (:clerk, :correct(correction)) => @refusal_to_correct(correction)
+    else => :wrong_role
+  }
+}
+
+fn Game.refusal_to_tell(self, listener: Resident, version: Version) -> Refusal? {
+  if Int(version) > Int(@newest) { return :not_invented(version) }
+  if not cascade.is_open_to(@belief(listener), version) { return :not_open(listener) }
+  voices = cascade.voices(@town, @record, listener, version)
+  if voices.are_enough(is_nudged: true) { none } else { :too_few_voices(listener, version) }
+}
+
+fn Game.refusal_to_embellish(self, believer: Resident) -> Refusal? {
+  if @embellishments_left() == 0 { return :no_embellishments_left }
+  if @belief(believer) is :believes(_) { none } else { :not_a_believer(believer) }
+}
+
+// The listener may believe another version for now, since the Clerk can aim ahead of the story.
+fn Game.refusal_to_correct(self, correction: Correction) -> Refusal? {
+  Correction { listener, version, messenger } = correction
+  if Int(version) > Int(@newest) { return :not_invented(version) }
+  if @belief(listener) == :denies(version) { return :knows_already(listener) }
+  if @on_the_road.any(sent => sent.listener == listener and sent.version == version) {
+    return :already_sent(listener)
+  }
+
+  if not post.is_trusted(@town, listener, messenger) { return :untrusted_messenger(correction) }
+  if post.willing_speaker(@record, messenger, version) is none {
+    return :unwilling_messenger(correction)
+  }
+
+  none
+}
+
+pub fn Game.visit(edit self, visit: Visit) {
+  claim fails == ((old self).refusal(visit) is not none)
+  claim if fails { identical(self, old self) }
+  claim @day == old @day and @turn == old @turn
+  claim if succeeds {
+    @diary == old @diary + [DiaryEntry { day: @day, role: @turn, visit }]
+  }
+
+  // A visit buys one conversation or one correction, and no more.
+  claim if succeeds {
+    @record.conversations.size + @on_the_road.size
+      == (old @record).conversations.size + (old @on_the_road).size + 1
+  }
+
+  if @refusal(visit) is some(reason) { fail reason }
+  match visit {
+    :tell(listener, version) =>
+      @record.add(cascade.telling(@town, @record, listener, version, @day, :morning))
+    :embellish(listener) => {
+      @newest = Version.all[Int(@newest) + 1]
+      @record.add(Conversation {
+        day: @day,
+        hour: :morning,
+        speaker: :gossip,
+        listener,
+        belief: :believes(@newest),
+      })
+    }
+    :correct(correction) => @on_the_road.push(correction)
+  }
+
+  @diary.push(DiaryEntry { day: @day, role: @turn, visit })
+}
+
+// The Gossip has the morning, and yesterday's corrections arrive at noon. The Clerk has the
+// afternoon, and the story spreads at night.
+pub fn Game.end_turn(edit self) -> News {
+  require not @is_over()
+  claim @diary == old @diary
+  claim match old @turn {
+    :gossip => @turn == :clerk and @day == old @day and @on_the_road.is_empty()
+    :clerk => @turn == :gossip and @day == old @day + 1 and @on_the_road == old @on_the_road
+  }
+
+  match @turn {
+    :gossip => {
+      deliveries = post.deliver_all(@town, edit @record, @on_the_road, @day)
+      @on_the_road.clear()
+      @turn = :clerk
+      News { deliveries }
+    }
+    :clerk => {
+      heard_by_dusk = @record.conversations.size
+      cascade.spread_overnight(@town, edit @record, @day)
+      @day += 1
+      @turn = :gossip
+      News { overnight: @record.conversations[heard_by_dusk..] }
+    }
+  }
+}
