@@ -152,6 +152,22 @@ fn Game.refusal_to_correct(self, correction: Correction) -> Refusal? {
   none
 }
 
+pub fn Game.legal_visits(self) -> List<Visit> {
+  var visits = List<Visit>()
+  for listener in Resident.all {
+    for version in @versions() {
+      visits.push(:tell(listener, version))
+      for messenger in post.messengers(@town, @record, listener, version) {
+        visits.push(:correct(Correction { listener, version, messenger }))
+      }
+    }
+
+    visits.push(:embellish(listener))
+  }
+
+  visits.filter(visit => @refusal(visit) is none)
+}
+
 pub fn Game.visit(edit self, visit: Visit) {
   claim fails == ((old self).refusal(visit) is not none)
   claim if fails { identical(self, old self) }
@@ -211,4 +227,11 @@ pub fn Game.end_turn(edit self) -> News {
       News { overnight: @record.conversations[heard_by_dusk..] }
     }
   }
+}
+
+// Lets time pass with no visits, until the next corrections have arrived.
+pub fn Game.at_next_noon(take self) -> Game {
+  if @turn == :clerk { _ = @end_turn() }
+  _ = @end_turn()
+  self
 }

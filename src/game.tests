@@ -1,3 +1,4 @@
+import random
 import ./fixtures { geese, lane, more_geese, no_geese }
 import ./post { Messenger }
 import ./town { Need }
@@ -95,4 +96,55 @@ test "it takes thirteen believers to unseat the mayor" {
   var town = Town.of_strangers()
   for who in Resident.all[..believers] { town.character(who).reads_paper = true }
   expect Game.new(town).leader() == winner
+}
+
+fn every_conceivable_visit() -> List<Visit> {
+  var visits = List<Visit>()
+  messengers = [Messenger.clerk] + Resident.all.map(who => Messenger.friend(who))
+  for listener in Resident.all {
+    visits.push(:embellish(listener))
+    for version in Version.all {
+      visits.push(:tell(listener, version))
+      for messenger in messengers {
+        visits.push(:correct(Correction { listener, version, messenger }))
+      }
+    }
+  }
+
+  visits
+}
+
+// Reads the conversations in order, as a suspicious player might.
+fn audit(game: Game) {
+  var beliefs = Map<Resident, Belief>()
+  for talk in game.record.conversations {
+    if talk.speaker is :friend(teller, _) { expect game.town.are_friends(talk.listener, teller) }
+    if talk.belief is :denies(named) {
+      if beliefs.get(talk.listener) is some(:believes(held)) { expect held == named }
+      expect game.diary.any(
+        entry => entry.day == talk.day - 1
+          and entry.visit is :correct(sent)
+          and sent.listener == talk.listener
+          and sent.version == named
+      )
+    }
+
+    beliefs[talk.listener] = talk.belief
+  }
+
+  for who in Resident.all {
+    expect game.belief(who) == (beliefs.get(who) else :unconvinced)
+  }
+}
+
+test "a campaign of random visits is offered every legal one, and passes an audit" (number: Int) {
+  var game = Game.new(Town.numbered(number)), rng = random.new(number)
+  conceivable = every_conceivable_visit()
+  while not game.is_over() {
+    expect game.legal_visits().size == conceivable.count(visit => game.refusal(visit) is none)
+    while rng.choice(game.legal_visits()) is some(visit) { game.visit(visit) }
+    game.skip(1)
+  }
+
+  audit(game)
 }

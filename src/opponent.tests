@@ -1,0 +1,58 @@
+import ./fixtures { lane }
+import ./town { Town }
+
+// A side with no level stays at home.
+fn campaign(number: Int, gossip: Level?, clerk: Level?) -> Game {
+  var game = Game.new(Town.numbered(number))
+  while not game.is_over() {
+    if (if game.turn == :gossip { gossip } else { clerk }) is some(level) {
+      for visit in plan(game, level) { game.visit(visit) }
+    }
+
+    _ = game.end_turn()
+  }
+
+  game
+}
+
+fn gossip_wins(town_count: Int, gossip: Level?, clerk: Level?) -> Int {
+  List
+    .filled_by(town_count, number => campaign(number, gossip, clerk).leader())
+    .count(winner => winner == :gossip)
+}
+
+test "the computer stays within each day's visits" {
+  level = each(Level.all)
+  diary = campaign(1, level, level).diary
+  for day in 1..=7 {
+    expect diary.count(entry => entry.day == day and entry.visit is not :correct(_)) <= 2
+    expect diary.count(entry => entry.day == day and entry.visit is :correct(_)) <= 3
+  }
+
+  expect diary.all(entry => entry.day <= 7)
+}
+
+test "the computer beats a side that stays at home" {
+  expect gossip_wins(10, :normal, none) == 10
+  expect gossip_wins(10, none, :normal) == 0
+}
+
+test "looking further ahead wins more towns" {
+  even = gossip_wins(20, :normal, :normal)
+  expect gossip_wins(20, :easy, :normal) < even < gossip_wins(20, :normal, :easy)
+}
+
+test "the Gossip picks the listener who sets off a cascade" {
+  var town = lane([:basil, :agnes, :clara, :digby, :edith, :felix], 1)
+  town.character(:agnes).reads_paper = true
+  for who in [Resident.basil, :clara] { town.character(who).need = 2 }
+  expect plan(Game.new(town), :normal)[0] == :tell(:clara, :three_geese)
+}
+
+test "the Clerk gets ahead of a cascade before chasing it" {
+  var town = lane([:agnes, :basil, :clara, :digby, :edith, :felix], 1)
+  town.character(:agnes).reads_paper = true
+  for who in [Resident.agnes, :digby] { town.character(who).trusts_clerk = true }
+  expect plan(Game.new(town).at_next_noon(), :normal)[0] is :correct(sent)
+    and sent.listener == :digby
+}
