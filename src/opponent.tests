@@ -56,3 +56,7 @@ test "the Clerk gets ahead of a cascade before chasing it" {
   expect plan(Game.new(town).at_next_noon(), :normal)[0] is :correct(sent)
     and sent.listener == :digby
 }
+
+test "between equal players, each role wins at least a third of the towns" {
+  expect 14 <= gossip_wins(42, :normal, :normal) <= 28
+}

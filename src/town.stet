@@ -37,9 +37,9 @@ pub const population = side * side
 const friendship_count = 46
 const min_friends_kept = 3
 const reader_count = 3
-const clerk_truster_count = 9
-const credulous_count = 6
-const stubborn_count = 5
+const clerk_truster_count = 10
+const credulous_count = 5
+const stubborn_count = 6
 
 // How many believing friends it takes to convince someone.
 pub type Need = Int where 1 <= it <= 3

@@ -18,9 +18,9 @@ test "the story could reach everyone" (number: Int) {
 test "every town has the same mix of people" (number: Int) {
   characters = Town.numbered(number).characters
   expect characters.count(character => character.reads_paper) == 3
-  expect characters.count(character => character.trusts_clerk) == 9
-  expect characters.count(character => character.need == 1) == 6
-  expect characters.count(character => character.need == 3) == 5
+  expect characters.count(character => character.trusts_clerk) == 10
+  expect characters.count(character => character.need == 1) == 5
+  expect characters.count(character => character.need == 3) == 6
 }
 
 expect not Town.of_strangers().is_connected()
