@@ -106,7 +106,7 @@ pub fn Game.versions(self) -> List<Version> {
   Version.all.filter(version => Int(version) <= Int(@newest))
 }
 
-pub fn Game.embellishments_left(self) -> Int { Version.all.size - @newest.number() }
+pub fn Game.embellishments_left(self) -> Int { Version.all.size - 1 - Int(@newest) }
 
 pub fn Game.visits_left(self) -> Int {
   if @is_election_day() { return 0 }

@@ -1,5 +1,7 @@
 import cli
-import ./town { Resident, Town }
+import ./game { Game }
+import ./town { Town }
+import ./town_map
 
 // The Limping Correction: a contest between a juicy headline and its correction.
 data Options {
@@ -14,10 +16,7 @@ const random_town_count = 9999
 fn main() -> u8 {
   options = cli.read<Options>("limping-correction") catch e { return cli.report(e) }
   town = Town.numbered(options.town else (1 + Random.below(random_town_count)))
-  for who in Resident.all {
-    friends = town.character(who).friends.map(friend => friend.title).join(", ")
-    Console.print("{who.title} the {who.trade} trusts {friends}")
-  }
-
+  Console.print(town_map.draw(Game.new(town)))
+  Console.print(town_map.legend)
   0
 }

@@ -40,7 +40,7 @@ fn play(edit game: Game, level: Level) -> List<Visit> {
 fn best_visit(game: Game, level: Level) -> Visit? {
   var best: Visit? = none, best_worth = worth(game, level)
   for visit in game.legal_visits() {
-    visit_worth = worth(after(game, visit), level)
+    visit_worth = worth(after(copy game, visit), level)
     if visit_worth > best_worth {
       best = visit
       best_worth = visit_worth

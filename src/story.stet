@@ -1,13 +1,12 @@
 // The story's versions, and what a resident can make of them.
 
-// The newspaper prints the first version, and each embellishment starts the next.
-pub table Version | tale: Str                                 | retraction: Str {
-  three_geese     | "three geese"                             | "three geese"
-  four_geese      | "FOUR geese, in a stolen overcoat"        | "four geese, and has a receipt for the coat"
-  five_geese      | "FIVE geese, and one is wanted in France" | "five geese, and France doesn't want her"
-  dozen_geese     | "a DOZEN geese, working in shifts"        | "a dozen geese, and just keeps long hours"
+// The newspaper prints the first version, and each embellishment starts the next. Players name a
+// version by its number of geese.
+pub table Version | geese: Int | tale: Str {
+  three_geese     | 3          | "three geese"
+  four_geese      | 4          | "FOUR geese, in a stolen overcoat"
+  five_geese      | 5          | "FIVE geese, and one is wanted in France"
+  dozen_geese     | 12         | "TWELVE geese, working in shifts"
 }
-
-pub fn Version.number(self) -> Int { Int(self) + 1 }
 
 pub type Belief = unconvinced | believes(Version) | denies(Version)

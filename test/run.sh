@@ -3,4 +3,4 @@
 set -e
 
 "$PROGRAM" --town 1 > out
-test "$(grep -c trusts out)" = 25
+grep -q '3 GEESE' out

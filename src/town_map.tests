@@ -1,0 +1,25 @@
+import ./fixtures { lane }
+import ./post { Correction }
+
+test "the map shows each kind of line and belief" {
+  var town = lane([:felix, :agnes, :greta, :clara, :basil], 3)
+  town.character(:agnes).reads_paper = true
+  town.character(:basil).trusts_clerk = true
+  var game = Game.new(town).at_next_noon()
+  game.visit(:correct(Correction { listener: :basil, version: :three_geese, messenger: :clerk }))
+  expect draw(game.at_next_noon()).lines()[..4] == [
+    "  Agnes:3         Basil:3* ------ Clara:3         Digby:2         Edith:2",
+    "  3 GEESE  `-.    (not 3)     .-'",
+    "     |        `-.          .-'",
+    "  Felix:3         Greta:3         Henry:2         Irene:2         Jonah:2",
+  ]
+}
+
+test "every friendship is drawn" (number: Int) {
+  game = Game.new(town.Town.numbered(number))
+  picture = draw(game)
+  lines = picture.lines()
+  down = [2, 5, 8, 11].sum(at => lines[at].count("|"))
+  drawn = picture.count("------") + (picture.count("`-.") + picture.count(".-'")) / 2 + down
+  expect 2 * drawn == Resident.all.sum(who => game.town.character(who).friends.size)
+}
