@@ -3,4 +3,4 @@
 set -e
 
 "$PROGRAM" --town 1 > out
-grep -q '3 GEESE' out
+grep -q 'ELECTION DAY' out
