@@ -1,4 +1,5 @@
 // Runs a game at the terminal.
+import ./election
 import ./game { Game }
 import ./narration
 import ./opponent { Level }
@@ -13,6 +14,7 @@ pub fn play(take game: Game, level: Level) {
   }
 
   Console.print("\n{town_map.draw(game)}")
+  Console.print(election.report(game))
 }
 
 fn computer_turn(edit game: Game, level: Level) {
