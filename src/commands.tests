@@ -1,0 +1,36 @@
+import random
+import ./fixtures { lane }
+import ./town { Town }
+
+fn read(line: Str) -> Command { parse(line, Game.new(Town.of_strangers())) }
+
+expect read("  TELL   Agnes ") == :visit(:tell(:agnes, :three_geese))
+expect read("t y 12") == :visit(:tell(:yusuf, :dozen_geese))
+expect read("c a 3 via c") is :visit(:correct(sent)) and sent.messenger == :friend(:clara)
+expect read("c a 3 via clerk") is :visit(:correct(sent)) and sent.messenger == :clerk
+expect read("") fails :unknown_command
+expect read("end it all") fails :unknown_command
+expect read("tell zelda") fails :unknown_resident
+expect read("tell") fails :bad_tell
+expect read("embellish") fails :bad_embellish
+expect read("correct agnes") fails :bad_correct
+expect read("correct agnes 3 via") fails :bad_correct
+expect read("correct agnes 99999999999999999999") fails :unknown_version
+
+test "tell picks the juiciest version that would work" {
+  var town = lane([:agnes, :basil, :clara, :digby], 2)
+  for who in [Resident.agnes, :clara] { town.character(who).reads_paper = true }
+  var game = Game.new(town)
+  game.visit(:embellish(:agnes))
+  expect parse("tell basil", game) == :visit(:tell(:basil, :four_geese))
+  expect parse("tell digby", game) == :visit(:tell(:digby, :three_geese))
+}
+
+test "every legal visit can be typed" (number: Int) {
+  var game = Game.new(Town.numbered(number)), rng = random.new(number)
+  while not game.is_over() {
+    visits = game.legal_visits()
+    for visit in visits { expect parse(spell(visit), game) == :visit(visit) }
+    if rng.choice(visits) is some(visit) { game.visit(visit) } else { _ = game.end_turn() }
+  }
+}
