@@ -1,14 +1,45 @@
 // Runs a game at the terminal.
+import io
+import ./advice
+import ./commands
 import ./election
-import ./game { Game }
+import ./game { Game, Role, Visit }
 import ./narration
 import ./opponent { Level }
 import ./town_map
 
-pub fn play(take game: Game, level: Level) {
+// The player typed quit, or their input ended.
+pub data Left {}
+
+pub table Seat | role: Role? {
+  gossip       | :gossip
+  clerk        | :clerk
+  watch        | none
+}
+
+pub fn ask_seat(edit input: io.Reader) -> Seat {
+  loop {
+    answer = ask(edit input, "Who are you? Type gossip, clerk or watch.").lower_ascii()
+    if answer == "quit" { fail Left {} }
+    if Seat.all.first_where(seat => seat.name.starts_with(answer)) is some(seat) { return seat }
+  }
+}
+
+pub fn play(take game: Game, seat: Seat, level: Level, edit input: io.Reader) {
+  Console.print(
+    if seat.role is some(role) { "\n{advice.help(role)}" } else { "\n{town_map.legend}" }
+  )
   while not game.is_over() {
     if game.turn == :gossip { Console.print(narration.daybreak(game)) }
-    if not game.is_election_day() { computer_turn(edit game, level) }
+    if not game.is_election_day() {
+      if seat == :watch and game.turn == :gossip { Console.print(advice.situation(game)) }
+      if seat.role == game.turn {
+        player_turn(edit game, edit input)
+      } else {
+        computer_turn(edit game, level)
+      }
+    }
+
     news = game.end_turn()
     for line in narration.bulletin(game, news) { Console.print(line) }
   }
@@ -17,7 +48,35 @@ pub fn play(take game: Game, level: Level) {
   Console.print(election.report(game))
 }
 
+fn player_turn(edit game: Game, edit input: io.Reader) {
+  Console.print(advice.situation(game))
+  while game.visits_left() > 0 {
+    visits = game.visits_left().with_noun("visit", "visits")
+    line = ask(edit input, "Day {game.day}, {visits} left. What now, {game.turn.title}?")
+    command = commands.parse(line, game) catch mistake {
+      Console.print(mistake.message)
+      continue
+    }
+
+    Console.print(match command {
+      :visit(visit) => attempt(edit game, visit)
+      :map => advice.situation(game)
+      :help => advice.help(game.turn)
+      :end => return
+      :quit => fail Left {}
+    })
+  }
+}
+
+fn attempt(edit game: Game, visit: Visit) -> Text {
+  game.visit(visit) catch refusal { return advice.explain(game, refusal) }
+  narration.visit(game, visit)
+}
+
 fn computer_turn(edit game: Game, level: Level) {
+  // The computer can't get at another day's visits, or the other role's.
+  claim game.day == (old game).day and game.turn == (old game).turn
+
   visits = opponent.plan(game, level)
   errand = if visits.is_empty() { "stays at home" } else { "goes visiting" }
   Console.print("\nThe {game.turn.title} {errand}.")
@@ -27,5 +86,14 @@ fn computer_turn(edit game: Game, level: Level) {
     }
 
     Console.print(narration.visit(game, visit))
+  }
+}
+
+// Repeats the question until the answer isn't blank.
+fn ask(edit input: io.Reader, question: Str) -> Text {
+  loop {
+    Console.print("\n{question}")
+    line = (input.read_line() else fail Left {}).utf8_lossy()
+    if not line.is_blank() { return line.trim() }
   }
 }

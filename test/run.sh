@@ -2,5 +2,5 @@
 # Runs the built program, $PROGRAM, in an empty folder.
 set -e
 
-"$PROGRAM" --town 1 > out
+"$PROGRAM" watch --town 1 > out
 grep -q 'ELECTION DAY' out

@@ -1,0 +1,94 @@
+// What the player is told about their choices. None of it changes the game.
+import ./cascade
+import ./game { Game, Refusal, Role, majority }
+import ./narration { messenger_name }
+import ./post { Correction }
+import ./prose { series, wrap }
+import ./story { Version }
+import ./town { Resident }
+import ./town_map
+
+const rules = """
+  Each night, people take up a version if enough of their friends believe it.
+  A friend who holds its correction cancels out one who believes it. Anyone who
+  already believes in the geese needs only one friend to sell them more geese.
+  Corrections never spread by themselves. They arrive at noon the next day, and
+  answer only the version they name: "not 3" does nothing about 4 geese.
+  """
+
+fn briefing(role: Role) -> Text {
+  match role {
+    :gossip => """
+      You are the Gossip, with {role.visits_per_day} visits each morning.
+        tell NAME [GEESE]   have a believing friend tell NAME now. You count as one
+                            more friend
+        embellish NAME      start a new version with a believer
+      """
+    :clerk => """
+      You are the Clerk, with {role.visits_per_day} visits each afternoon.
+        correct NAME GEESE  send a correction, to cure NAME or forewarn them. They
+                            must trust you (*), or have a friend who holds the same
+                            correction. Add "via FRIEND" to choose the messenger
+      """
+  }
+}
+
+const free_commands = """
+  These cost nothing. A first letter will do for a name.
+    end, map, help, quit
+  """
+
+pub fn help(role: Role) -> Text {
+  "{rules}\n\n{briefing(role)}\n{free_commands}\n\n{town_map.legend}"
+}
+
+pub fn situation(game: Game) -> Text {
+  var lines: List<Text> = [
+    "\n{town_map.draw(game)}\n",
+    "Believers: {game.believer_count()} ({majority} would unseat the mayor). "
+      + "Embellishments left: {game.embellishments_left()}.",
+  ]
+
+  travelers = game.on_the_road.map(
+    sent => "\"not {sent.version.geese}\" to {sent.listener.title} via {messenger_name(sent.messenger)}"
+  )
+
+  if not travelers.is_empty() { lines.push(wrap("{series(travelers)}.", "On the road: ")) }
+  lines.join("\n")
+}
+
+pub fn explain(game: Game, refusal: Refusal) -> Text {
+  wrap(match refusal {
+    :wrong_role => "That's not a job for the {game.turn.title}."
+    :no_visits_left => "You have no visits left today."
+    :not_invented(version) => "Nobody has said anything about {version.geese} geese. Yet."
+    :not_open(who) => if game.belief(who) is :believes(version) {
+      "{who.title} already believes in {version.geese} geese, and will only listen to more."
+    } else {
+      "{who.title} has had the correction to that version. Another one might work."
+    }
+    :too_few_voices(who, version) =>
+      "A nudge isn't enough for {who.title}. {tally(game, who, version)} "
+        + "You add one, but a friend has to do the telling."
+    :not_a_believer(who) => "{who.title} doesn't believe in any geese. Start with someone who does."
+    :no_embellishments_left => "No more geese will fit in the coat."
+    :knows_already(who) => "{who.title} already holds that correction."
+    :already_sent(who) => "That correction is already on its way to {who.title}."
+    :untrusted_messenger(sent) => "{sent.listener.title} doesn't trust {messenger_name(sent.messenger)}. {alternatives(game, sent)}"
+    :unwilling_messenger(sent) =>
+      "{messenger_name(sent.messenger)} doesn't hold that correction. {alternatives(game, sent)}"
+  })
+}
+
+fn tally(game: Game, who: Resident, version: Version) -> Text {
+  voices = cascade.voices(game.town, game.record, who, version)
+  "Friends on {version.geese} geese: {voices.believing} for, {voices.denying} against, "
+    + "and it takes a lead of {voices.needed}."
+}
+
+fn alternatives(game: Game, sent: Correction) -> Text {
+  messengers = post.messengers(game.town, game.record, sent.listener, sent.version)
+  if messengers.first() is some(messenger) { return "Try {messenger_name(messenger)}." }
+  friends = prose.names(game.town.character(sent.listener).friends)
+  "First get \"not {sent.version.geese}\" to one of {friends}."
+}
