@@ -1,9 +1,12 @@
 // What the player is told about their choices. None of it changes the game.
 import ./cascade
+import ./commands
+import ./election
 import ./game { Game, Refusal, Role, majority }
 import ./narration { messenger_name }
+import ./opponent
 import ./post { Correction }
-import ./prose { series, wrap }
+import ./prose { names, series, wrap }
 import ./story { Version }
 import ./town { Resident }
 import ./town_map
@@ -34,8 +37,13 @@ fn briefing(role: Role) -> Text {
 }
 
 const free_commands = """
-  These cost nothing. A first letter will do for a name.
-    end, map, help, quit
+  A first letter will do for a name. These don't use a visit:
+    moves               list the visits you could make
+    forecast            see how the story would spread if nobody interfered
+    who NAME            see what NAME believes, and who told them
+    hint                ask what the computer would do
+    end                 end your turn early
+    map, help, quit
   """
 
 pub fn help(role: Role) -> Text {
@@ -89,6 +97,60 @@ fn tally(game: Game, who: Resident, version: Version) -> Text {
 fn alternatives(game: Game, sent: Correction) -> Text {
   messengers = post.messengers(game.town, game.record, sent.listener, sent.version)
   if messengers.first() is some(messenger) { return "Try {messenger_name(messenger)}." }
-  friends = prose.names(game.town.character(sent.listener).friends)
+  friends = names(game.town.character(sent.listener).friends)
   "First get \"not {sent.version.geese}\" to one of {friends}."
+}
+
+pub fn moves(game: Game) -> Text {
+  var listeners_by_form = Map<Text, List<Resident>>()
+  for visit in game.legal_visits() {
+    (form, who): (Text, Resident) = match visit {
+      :tell(listener, version) => ("tell NAME {version.geese}", listener)
+      :embellish(believer) => ("embellish NAME", believer)
+      :correct(sent) => ("correct NAME {sent.version.geese}", sent.listener)
+    }
+
+    listeners_by_form.get_or_insert(form, []).push_unique(who)
+  }
+
+  if listeners_by_form.is_empty() { return "There's nobody to visit. Type end." }
+  listeners_by_form
+    .map((form, listeners) => wrap(names(listeners), "  {form.pad_end(17)}"))
+    .join("\n")
+}
+
+pub fn forecast(take game: Game) -> Text {
+  var lines: List<Text> = ["If nobody paid another visit:"]
+  while not game.is_over() {
+    night = game.day
+    converts = narration.converts(game.end_turn().overnight)
+    if not converts.is_empty() { lines += ["Night {night}"] + converts }
+  }
+
+  lines.push("Believers at the vote: {game.believer_count()}. The {game.leader().title} would win.")
+  lines.join("\n")
+}
+
+pub fn profile(game: Game, who: Resident) -> Text {
+  character = game.town.character(who)
+  also = if character.trusts_clerk { ", and the Clerk too" } else { "" }
+  var lines: List<Text> = [
+    wrap("{who.title} the {who.trade} trusts {names(character.friends)}{also}."),
+    election.statement(game.belief(who)),
+    election.provenance(game, who),
+  ]
+
+  for version in game.versions() {
+    if cascade.is_open_to(game.belief(who), version) { lines.push(tally(game, who, version)) }
+  }
+
+  lines.join("\n")
+}
+
+pub fn hint(game: Game) -> Text {
+  if opponent.plan(game, :hard).first() is some(visit) {
+    "Try: {commands.spell(visit)}"
+  } else {
+    "Try: end"
+  }
 }

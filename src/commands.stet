@@ -5,7 +5,7 @@ import ./post { Correction, Messenger }
 import ./story { Version }
 import ./town { Resident }
 
-pub type Command = visit(Visit) | end | map | help | quit
+pub type Command = visit(Visit) | end | map | moves | forecast | who(Resident) | hint | help | quit
 
 pub table Mistake  | message: Str {
   unknown_command  | "That isn't a command. Type help to see them."
@@ -14,6 +14,7 @@ pub table Mistake  | message: Str {
   bad_tell         | "Type: tell NAME [GEESE], as in: tell agnes"
   bad_embellish    | "Type: embellish NAME, as in: embellish agnes"
   bad_correct      | "Type: correct NAME GEESE [via NAME], as in: correct agnes 3"
+  bad_who          | "Type: who NAME, as in: who agnes"
 }
 
 pub fn parse(line: Str, game: Game) -> Command {
@@ -26,6 +27,11 @@ pub fn parse(line: Str, game: Game) -> Command {
     ["correct" | "c", ..] => :visit(parse_correct(words[1..], game))
     ["end"] => :end
     ["map"] => :map
+    ["moves"] => :moves
+    ["forecast"] => :forecast
+    ["who", name] => :who(parse_resident(name))
+    ["who", ..] => fail Mistake.bad_who
+    ["hint"] => :hint
     ["help" | "?"] => :help
     ["quit"] => :quit
     else => fail Mistake.unknown_command

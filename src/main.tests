@@ -67,3 +67,10 @@ test "a wrong argument exits with 2" with scenarios {
     }
   })
 }
+
+test "asking for advice costs nothing" with scenarios {
+  with_tool(() => {
+    output = played("gossip", "map\nmoves\nforecast\nwho a\nhint\nhelp\n")
+    expect output.count("Day 1, 2 visits left") == 7 and not output.contains("isn't a command")
+  })
+}

@@ -61,6 +61,10 @@ fn player_turn(edit game: Game, edit input: io.Reader) {
     Console.print(match command {
       :visit(visit) => attempt(edit game, visit)
       :map => advice.situation(game)
+      :moves => advice.moves(game)
+      :forecast => advice.forecast(copy game)
+      :who(resident) => advice.profile(game, resident)
+      :hint => advice.hint(game)
       :help => advice.help(game.turn)
       :end => return
       :quit => fail Left {}
