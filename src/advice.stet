@@ -107,16 +107,26 @@ pub fn moves(game: Game) -> Text {
     (form, who): (Text, Resident) = match visit {
       :tell(listener, version) => ("tell NAME {version.geese}", listener)
       :embellish(believer) => ("embellish NAME", believer)
-      :correct(sent) => ("correct NAME {sent.version.geese}", sent.listener)
+      :correct(sent) =>
+        ("correct NAME {sent.version.geese} ({prospect(game, sent)})", sent.listener)
     }
 
     listeners_by_form.get_or_insert(form, []).push_unique(who)
   }
 
-  if listeners_by_form.is_empty() { return "There's nobody to visit. Type end." }
-  listeners_by_form
-    .map((form, listeners) => wrap(names(listeners), "  {form.pad_end(17)}"))
-    .join("\n")
+  width = listeners_by_form.map((form, _) => form.size).max()
+    else return "There's nobody to visit. Type end."
+  rows =
+    listeners_by_form.map((form, listeners) => wrap(names(listeners), "  {form.pad_end(width)}   "))
+  rows.sorted().join("\n")
+}
+
+// What a correction would do if it arrived now.
+fn prospect(game: Game, sent: Correction) -> Str {
+  match game.belief(sent.listener) {
+    :believes(version) => if version == sent.version { "cures" } else { "misses" }
+    :denies(_) | :unconvinced => "forewarns"
+  }
 }
 
 pub fn forecast(take game: Game) -> Text {

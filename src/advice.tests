@@ -11,10 +11,18 @@ fn small_game() -> Game {
 }
 
 expect moves(small_game()) == "  embellish NAME   Agnes\n  tell NAME 3      Basil"
-expect moves(small_game().at_next_noon()) == "  correct NAME 3   Basil"
+expect moves(small_game().at_next_noon()) == "  correct NAME 3 (forewarns)   Basil"
 expect moves(Game.new(Town.of_strangers())) == "There's nobody to visit. Type end."
 expect hint(small_game()) == "Try: tell basil 3"
 expect hint(Game.new(Town.of_strangers())) == "Try: end"
+
+test "the list of moves warns of a correction to the wrong version" {
+  var game = small_game()
+  game.visit(:tell(:basil, :three_geese))
+  game.visit(:embellish(:basil))
+  expect moves(game.at_next_noon()).lines()
+    == ["  correct NAME 3 (misses)   Basil", "  correct NAME 4 (cures)    Basil"]
+}
 
 test "the forecast follows the cascade to the vote" {
   var game = small_game()
