@@ -1,5 +1,5 @@
 // The final report: who believes what, who told them, and how the vote went.
-import ./game { Game }
+import ./game { Game, campaign_days }
 import ./narration { speaker_name }
 import ./prose { heading, wrap }
 import ./record { Conversation }
@@ -38,8 +38,13 @@ pub fn provenance(game: Game, who: Resident) -> Text {
 }
 
 fn link(talk: Conversation) -> Text {
-  time = if talk.hour == :night { "night" } else { "day" }
-  "from {speaker_name(talk.speaker)} ({time} {talk.day})"
+  time: Text = match talk.hour {
+    :night => "night {talk.day}"
+    :noon if talk.day > campaign_days => "election day"
+    :morning | :noon => "day {talk.day}"
+  }
+
+  "from {speaker_name(talk.speaker)} ({time})"
 }
 
 fn verdict(game: Game) -> Text {

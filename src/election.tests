@@ -1,4 +1,4 @@
-import ./fixtures { lane }
+import ./fixtures { lane, no_geese }
 import ./post { Correction }
 import ./town { Town }
 
@@ -38,4 +38,9 @@ test "each resident is listed exactly once" (number: Int) {
   text = report(game)
   for who in Resident.all { expect text.count("\n  {who.title} ") == 1 }
   expect text.contains("THE GOSSIP WINS") == (game.believer_count() > 12)
+}
+
+test "the day after the campaign is called election day" {
+  talk = Conversation { day: 8, hour: :noon, speaker: :clerk, listener: :agnes, belief: no_geese }
+  expect link(talk) == "from the Clerk (election day)"
 }
