@@ -44,7 +44,7 @@ spec fn would_catch(town: Town, record: Record, who: Resident, version: Version)
 }
 
 // A resident wakes with the juiciest version that they would catch, or else unchanged.
-spec fn wakes_with(town: Town, dusk: Record, who: Resident, belief: Belief) -> Bool {
+pub spec fn wakes_with(town: Town, dusk: Record, who: Resident, belief: Belief) -> Bool {
   if any version: Version { would_catch(town, dusk, who, version) } {
     belief is :believes(caught) and would_catch(town, dusk, who, caught) and every other: Version {
       if would_catch(town, dusk, who, other) { Int(other) <= Int(caught) }

@@ -46,6 +46,7 @@ pub type Game {
   pub readonly on_the_road: List<Correction> = [],
   pub readonly diary: List<DiaryEntry> = [],
 }
+  // Neither side ever exceeds its allowance, whoever is playing it.
   claim every day: Int {
     spent(@diary, day, :gossip) <= 2 and spent(@diary, day, :clerk) <= 3
   }
@@ -210,6 +211,10 @@ pub fn Game.end_turn(edit self) -> News {
   claim match old @turn {
     :gossip => @turn == :clerk and @day == old @day and @on_the_road.is_empty()
     :clerk => @turn == :gossip and @day == old @day + 1 and @on_the_road == old @on_the_road
+  }
+
+  claim if old @turn == :clerk {
+    every who: Resident { cascade.wakes_with(@town, old @record, who, @belief(who)) }
   }
 
   match @turn {
