@@ -2,5 +2,42 @@
 # Runs the built program, $PROGRAM, in an empty folder.
 set -e
 
-"$PROGRAM" watch --town 1 > out
-grep -q 'ELECTION DAY' out
+# Plays a whole game through pipes by following the hints. Each answer waits for its prompt, so this
+# would time out if a prompt were left in a buffer.
+follow_hints() {
+  mkfifo answers
+  timeout 50 "$PROGRAM" "$1" --town "$2" --level easy < answers | {
+    next=hint
+    while IFS= read -r line; do
+      printf '%s\n' "$line" >&3
+      case $line in
+        "Try: "*) next=${line#Try: } ;;
+        *"What now"*) echo "$next"; next=hint ;;
+      esac
+    done
+  } > answers 3> out
+  rm answers
+}
+
+follow_hints gossip 1
+grep -q 'THE GOSSIP WINS' out
+follow_hints clerk 2
+grep -q 'THE CLERK WINS' out
+
+# Hints aren't perfect play. In town 1, the Clerk who follows them loses by one vote.
+follow_hints clerk 1
+grep -q 'Votes against the geese: 13\.' out
+
+# A town's number is enough to repeat a game.
+"$PROGRAM" watch > first
+number=$(sed -n 's/.*pass --town \([0-9]*\)\./\1/p' first)
+"$PROGRAM" watch --town "$number" > second
+cmp first second
+
+# A 20 MB line, bytes that aren't text and a flood of nonsense don't use up a visit.
+{
+  head -c 20000000 /dev/zero
+  printf '\ntell \377\376\n'
+  yes honk | head -n 100000
+} | "$PROGRAM" gossip --town 1 > out
+test "$(grep -c 'Day 1, 2 visits left' out)" = 100003
