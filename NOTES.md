@@ -17,3 +17,20 @@
    trusts its messenger.
 6. The story spreads overnight to those with enough trusted friends who believe it, and nobody else.
 7. A mistyped or refused command costs me nothing.
+
+## Other rules
+- Everyone starts out unconvinced, which needs no source, except three who read the Bugle.
+- Friendship is mutual, and both sides see everything, including the corrections on the road.
+- A day runs: the Gossip's visits, yesterday's corrections, the Clerk's visits, the night. The last
+  day's corrections arrive before the vote, and the Gossip can't answer them.
+- A turn ends when its visits are spent. Unused visits aren't saved up.
+- Nobody trades a version for a duller one, or believes the version whose correction they hold.
+- One belief at a time goes for corrections too. A new correction or a new version displaces the old
+  correction, and its holder can then fall for the old version again.
+- A correction can forewarn someone who doesn't believe the story, but can't name a version that
+  hasn't been invented. It may be sent to a believer in another version, in case they change.
+- Corrections arrive in the order sent, and one is lost if its messenger no longer holds it by then.
+- With no version, `tell` uses the juiciest that would work. With no `via`, `correct` uses the Clerk
+  if they're trusted. Otherwise the teller or messenger is the first suitable friend in the alphabet.
+- A finished game, `quit` and the end of input exit with 0, unreadable input with 1, and a wrong
+  argument with 2. Nothing is saved.
