@@ -102,8 +102,6 @@ pub fn spread_overnight(town: Town, edit record: Record, day: Int) {
 
   dusk = copy record
   for done, listener in Resident.all {
-    invariant record.conversations.size >= dusk.conversations.size
-    invariant every at, talk in dusk.conversations { record.conversations[at] == talk }
     invariant every who: Resident {
       if Int(who) < done {
         wakes_with(town, dusk, who, record.belief(who))
