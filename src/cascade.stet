@@ -1,5 +1,5 @@
 // How the story travels from friend to friend.
-import ./record { Conversation, Hour, Record, Speaker, has_grounds }
+import ./record { Conversation, Hour, Record, Speaker, continues, has_grounds }
 import ./story { Belief, Version }
 import ./town { Resident, Town }
 
@@ -72,6 +72,7 @@ pub fn telling(
 ) -> Conversation {
   proved require voices(town, record, listener, version).believing > 0
   claim result.listener == listener and result.belief == :believes(version)
+  claim result.day == day and result.hour == hour
   claim result.speaker is :friend(teller, _)
     and town.are_friends(listener, teller)
     and record.belief(teller) == result.belief
@@ -88,6 +89,7 @@ pub fn telling(
 
 fn night_talk(town: Town, record: Record, who: Resident, day: Int) -> Conversation? {
   claim wakes_with(town, record, who, result?.belief else record.belief(who))
+  claim if result is some(talk) { talk.day == day and talk.hour == :night }
   claim if result is some(talk) {
     talk.listener == who and has_grounds(talk, record.conversations, record.conversations.size)
   }
@@ -99,9 +101,11 @@ fn night_talk(town: Town, record: Record, who: Resident, day: Int) -> Conversati
 // Everyone goes by what their friends believed at dusk, so the story moves one step a night.
 pub fn spread_overnight(town: Town, edit record: Record, day: Int) {
   claim every who: Resident { wakes_with(town, old record, who, record.belief(who)) }
+  claim continues(old record, record, day, :night)
 
   dusk = copy record
   for done, listener in Resident.all {
+    invariant continues(dusk, record, day, :night)
     invariant every who: Resident {
       if Int(who) < done {
         wakes_with(town, dusk, who, record.belief(who))

@@ -47,3 +47,11 @@ test "the story moves one step a night" {
   spread_overnight(town, edit record, 2)
   expect record.trail(:clara).map(talk => talk.listener) == [:clara, :basil, :agnes]
 }
+
+test "someone who changes their mind in the night still passes on what they believed at dusk" {
+  town = lane([:basil, :agnes, :clara], 1)
+  var record = record_of([geese, more_geese])
+  spread_overnight(town, edit record, 1)
+  expect record.belief(:agnes) == more_geese and record.belief(:clara) == geese
+  expect record.trail(:clara).map(talk => talk.speaker) == [:friend(:agnes, 0), :gossip]
+}

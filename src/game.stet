@@ -2,7 +2,7 @@
 // through `Game.visit` and `Game.end_turn`.
 import ./cascade
 import ./post { Correction, Delivery }
-import ./record { Conversation, Record }
+import ./record { Conversation, Record, continues }
 import ./story { Belief, Version }
 import ./town { Resident, Town, population }
 
@@ -51,6 +51,16 @@ pub type Game {
     spent(@diary, day, :gossip) <= 2 and spent(@diary, day, :clerk) <= 3
   }
   claim every sent in @on_the_road { post.is_trusted(@town, sent.listener, sent.messenger) }
+
+  // Nothing is ever struck from the record, and what's added is dated the day that it happens. Only
+  // the end of the Clerk's turn brings a night.
+  claim every method {
+    if old @turn == :clerk {
+      continues(old @record, @record, old @day, :night)
+    } else {
+      continues(old @record, @record, old @day, if @turn == :clerk { :noon } else { :morning })
+    }
+  }
 
   // Nobody stops believing in the geese unless they were sent a correction to their own version.
   claim every method {

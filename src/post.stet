@@ -1,5 +1,5 @@
 // Corrections, and what happens when they finally arrive.
-import ./record { Conversation, Record, Speaker }
+import ./record { Conversation, Record, Speaker, continues }
 import ./story { Belief, Version }
 import ./town { Resident, Town }
 
@@ -71,6 +71,7 @@ spec fn should_work(town: Town, record: Record, correction: Correction) -> Bool 
 // A correction is judged on arrival, since its listener and messenger may have changed their minds.
 fn deliver(town: Town, edit record: Record, correction: Correction, day: Int) -> Outcome {
   proved require is_trusted(town, correction.listener, correction.messenger)
+  claim continues(old record, record, day, :noon)
   claim every who: Resident {
     if who == correction.listener and should_work(town, old record, correction) {
       record.belief(who) == :denies(correction.version)
@@ -100,6 +101,7 @@ pub fn deliver_all(
   day: Int,
 ) -> List<Delivery> {
   proved require every sent in corrections { is_trusted(town, sent.listener, sent.messenger) }
+  claim continues(old record, record, day, :noon)
 
   // A believer keeps their version unless a correction for them names that very version.
   claim every who: Resident {

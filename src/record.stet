@@ -43,13 +43,34 @@ pub spec fn passes_on(talk: Conversation, earlier: Conversation) -> Bool {
   talk.speaker is :friend(who, _) and who == earlier.listener and talk.belief == earlier.belief
 }
 
-// The speaker is a source, or was told the same in one of the first `count` conversations.
+// Everyone goes by what their friends believed at dusk, so a night's conversations happen at once,
+// whatever order they're recorded in.
+spec fn are_simultaneous(a: Conversation, b: Conversation) -> Bool {
+  a.hour == :night and b.hour == :night and a.day == b.day
+}
+
+// The speaker is a source, or was told the same in one of the first `count` conversations and
+// hasn't been talked into anything since.
 pub spec fn has_grounds(talk: Conversation, talks: [Conversation], count: Int) -> Bool {
-  if talk.speaker is :friend(_, heard_in) {
-    heard_in < count <= talks.size and passes_on(talk, talks[heard_in])
+  if talk.speaker is :friend(teller, heard_in) {
+    heard_in < count <= talks.size
+      and passes_on(talk, talks[heard_in])
+      and every later in heard_in + 1..count {
+        talks[later].listener != teller or are_simultaneous(talks[later], talk)
+      }
   } else {
     is_source(talk)
   }
+}
+
+// The later record is the earlier one, plus conversations that all took place at this time.
+pub spec fn continues(earlier: Record, later: Record, day: Int, hour: Hour) -> Bool {
+  count = earlier.conversations.size
+  count <= later.conversations.size
+    and later.conversations[..count] == earlier.conversations
+    and every at in count..later.conversations.size {
+      later.conversations[at].day == day and later.conversations[at].hour == hour
+    }
 }
 
 pub fn Record.new() -> Record {
@@ -91,6 +112,14 @@ pub fn Record.trail(self, who: Resident) -> List<Conversation> {
   claim match result.first() {
     some(talk) => talk.listener == who and talk.belief == @belief(who)
     none => @belief(who) == :unconvinced
+  }
+
+  // It starts with the last that they heard, and each step is the very conversation that the teller
+  // was passing on, even if they've heard the same on other occasions.
+  claim result.first() == @conversations.last_where(talk => talk.listener == who)
+  claim every step in 1..result.size {
+    result[step - 1].speaker is :friend(_, heard_in)
+      and @conversations.get(heard_in) == result[step]
   }
 
   claim every talk in result { @conversations.has(talk) }
