@@ -1,5 +1,7 @@
 // How the story travels from friend to friend.
-import ./record { Conversation, Hour, Record, Speaker, continues, has_grounds }
+import ./record {
+  Conversation, Hour, Record, Speaker, continues, has_grounds, is_all_from_trusted, is_from_trusted,
+}
 import ./story { Belief, Version }
 import ./town { Resident, Town }
 
@@ -89,7 +91,10 @@ pub fn telling(
 
 fn night_talk(town: Town, record: Record, who: Resident, day: Int) -> Conversation? {
   claim wakes_with(town, record, who, result?.belief else record.belief(who))
-  claim if result is some(talk) { talk.day == day and talk.hour == :night }
+  claim if result is some(talk) {
+    talk.day == day and talk.hour == :night and is_from_trusted(town, talk)
+  }
+
   claim if result is some(talk) {
     talk.listener == who and has_grounds(talk, record.conversations, record.conversations.size)
   }
@@ -102,6 +107,7 @@ fn night_talk(town: Town, record: Record, who: Resident, day: Int) -> Conversati
 pub fn spread_overnight(town: Town, edit record: Record, day: Int) {
   claim every who: Resident { wakes_with(town, old record, who, record.belief(who)) }
   claim continues(old record, record, day, :night)
+  claim if is_all_from_trusted(town, old record) { is_all_from_trusted(town, record) }
 
   dusk = copy record
   for done, listener in Resident.all {

@@ -2,7 +2,7 @@
 // through `Game.visit` and `Game.end_turn`.
 import ./cascade
 import ./post { Correction, Delivery }
-import ./record { Conversation, Record, continues }
+import ./record { Conversation, Record, continues, is_all_from_trusted }
 import ./story { Belief, Version }
 import ./town { Resident, Town, population }
 
@@ -51,6 +51,10 @@ pub type Game {
     spent(@diary, day, :gossip) <= 2 and spent(@diary, day, :clerk) <= 3
   }
   claim every sent in @on_the_road { post.is_trusted(@town, sent.listener, sent.messenger) }
+
+  // No belief comes from a stranger, an unread paper, or a Clerk whom the listener doesn't trust.
+  claim is_all_from_trusted(@town, @record)
+  claim every method { @town == old @town }
 
   // Nothing is ever struck from the record, and what's added is dated the day that it happens. Only
   // the end of the Clerk's turn brings a night.

@@ -1,5 +1,5 @@
 // Corrections, and what happens when they finally arrive.
-import ./record { Conversation, Record, Speaker, continues }
+import ./record { Conversation, Record, Speaker, continues, is_all_from_trusted }
 import ./story { Belief, Version }
 import ./town { Resident, Town }
 
@@ -72,6 +72,7 @@ spec fn should_work(town: Town, record: Record, correction: Correction) -> Bool 
 fn deliver(town: Town, edit record: Record, correction: Correction, day: Int) -> Outcome {
   proved require is_trusted(town, correction.listener, correction.messenger)
   claim continues(old record, record, day, :noon)
+  claim if is_all_from_trusted(town, old record) { is_all_from_trusted(town, record) }
   claim every who: Resident {
     if who == correction.listener and should_work(town, old record, correction) {
       record.belief(who) == :denies(correction.version)
@@ -102,6 +103,7 @@ pub fn deliver_all(
 ) -> List<Delivery> {
   proved require every sent in corrections { is_trusted(town, sent.listener, sent.messenger) }
   claim continues(old record, record, day, :noon)
+  claim if is_all_from_trusted(town, old record) { is_all_from_trusted(town, record) }
 
   // A believer keeps their version unless a correction for them names that very version.
   claim every who: Resident {

@@ -1,7 +1,7 @@
 // The conversations that changed someone's mind. Beliefs are stored nowhere else, so nobody can
 // come by one without a conversation that explains it.
 import ./story { Belief }
-import ./town { Resident, population }
+import ./town { Resident, Town, population }
 
 pub type Hour = morning | noon | night
 
@@ -61,6 +61,21 @@ pub spec fn has_grounds(talk: Conversation, talks: [Conversation], count: Int) -
   } else {
     is_source(talk)
   }
+}
+
+// Anyone will listen to the Gossip, but other speakers have to be trusted.
+pub spec fn is_from_trusted(town: Town, talk: Conversation) -> Bool {
+  listener = town.character(talk.listener)
+  match talk.speaker {
+    :paper => listener.reads_paper
+    :gossip => true
+    :clerk => listener.trusts_clerk
+    :friend(teller, _) => listener.friends.has(teller)
+  }
+}
+
+pub spec fn is_all_from_trusted(town: Town, record: Record) -> Bool {
+  every talk in record.conversations { is_from_trusted(town, talk) }
 }
 
 // The later record is the earlier one, plus conversations that all took place at this time.
