@@ -109,6 +109,13 @@ pub fn spread_overnight(town: Town, edit record: Record, day: Int) {
   claim continues(old record, record, day, :night)
   claim if is_all_from_trusted(town, old record) { is_all_from_trusted(town, record) }
 
+  // Whatever someone wakes up believing, they or a friend believed at dusk.
+  claim every who: Resident {
+    record.belief(who) == (old record).belief(who) or any friend in town.character(who).friends {
+      (old record).belief(friend) == record.belief(who)
+    }
+  }
+
   dusk = copy record
   for done, listener in Resident.all {
     invariant continues(dusk, record, day, :night)

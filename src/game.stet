@@ -52,6 +52,10 @@ pub type Game {
   }
   claim every sent in @on_the_road { post.is_trusted(@town, sent.listener, sent.messenger) }
 
+  // Nobody believes or denies a version that hasn't been invented.
+  claim every who: Resident { is_invented(@record.belief(who), @newest) }
+  claim every sent in @on_the_road { Int(sent.version) <= Int(@newest) }
+
   // No belief comes from a stranger, an unread paper, or a Clerk whom the listener doesn't trust.
   claim is_all_from_trusted(@town, @record)
   claim every method { @town == old @town }
@@ -88,7 +92,19 @@ spec fn spent(diary: [DiaryEntry], day: Int, role: Role) -> Int {
   diary.count(entry => entry.day == day and entry.role == role)
 }
 
+spec fn is_invented(belief: Belief, newest: Version) -> Bool {
+  if belief is :believes(version) | :denies(version) { Int(version) <= Int(newest) }
+}
+
+spec fn first_belief(town: Town, who: Resident) -> Belief {
+  if town.character(who).reads_paper { :believes(:three_geese) } else { :unconvinced }
+}
+
 pub fn Game.new(take town: Town) -> Game {
+  claim result.town == town and result.day == 1 and result.turn == :gossip
+  claim result.newest == :three_geese and result.on_the_road.is_empty() and result.diary.is_empty()
+  claim every who: Resident { result.belief(who) == first_belief(town, who) }
+
   var record = Record.new()
   for listener in Resident.all {
     if not town.character(listener).reads_paper { continue }
@@ -197,6 +213,36 @@ pub fn Game.visit(edit self, visit: Visit) {
       == (old @record).conversations.size + (old @on_the_road).size + 1
   }
 
+  // The Gossip changes the mind of the one resident who was visited, and a correction changes none.
+  claim if succeeds {
+    every who: Resident {
+      @belief(who) == match visit {
+        :tell(listener, version) if who == listener => Belief.believes(version)
+        :embellish(believer) if who == believer => Belief.believes(@newest)
+        else => (old self).belief(who)
+      }
+    }
+  }
+
+  claim if succeeds {
+    match visit {
+      :tell(_, _) => @newest == old @newest
+        and @on_the_road == old @on_the_road
+        and @record.conversations.last()?.speaker is some(:friend(_, _))
+      :embellish(_) => Int(@newest) == Int(old @newest) + 1
+        and @on_the_road == old @on_the_road
+        and @record.conversations.last()?.speaker is some(:gossip)
+      :correct(sent) => @newest == old @newest and @on_the_road == old @on_the_road + [sent]
+    }
+  }
+
+  // The Gossip never talks anyone out of the geese, or down to fewer of them.
+  claim every who: Resident {
+    if (old self).belief(who) is :believes(was) {
+      @belief(who) is :believes(now) and now.geese >= was.geese
+    }
+  }
+
   if @refusal(visit) is some(reason) { fail reason }
   match visit {
     :tell(listener, version) =>
@@ -221,7 +267,7 @@ pub fn Game.visit(edit self, visit: Visit) {
 // afternoon, and the story spreads at night.
 pub fn Game.end_turn(edit self) -> News {
   require not @is_over()
-  claim @diary == old @diary
+  claim @diary == old @diary and @newest == old @newest
   claim match old @turn {
     :gossip => @turn == :clerk and @day == old @day and @on_the_road.is_empty()
     :clerk => @turn == :gossip and @day == old @day + 1 and @on_the_road == old @on_the_road
