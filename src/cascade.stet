@@ -33,16 +33,29 @@ pub fn Voices.are_enough(self, is_nudged: Bool) -> Bool {
   @believing > 0 and @believing + nudge - @denying >= @needed
 }
 
-spec fn would_catch(town: Town, record: Record, who: Resident, version: Version) -> Bool {
-  friends = town.character(who).friends
-  lead = friends.count(friend => record.belief(friend) == :believes(version))
-    - friends.count(friend => record.belief(friend) == :denies(version))
+spec fn friends_who_hold(town: Town, record: Record, who: Resident, belief: Belief) -> Int {
+  town.character(who).friends.count(friend => record.belief(friend) == belief)
+}
+
+spec fn is_swayed(town: Town, record: Record, who: Resident, version: Version, nudge: Int) -> Bool {
+  lead = friends_who_hold(town, record, who, :believes(version))
+    - friends_who_hold(town, record, who, :denies(version))
+    + nudge
 
   match record.belief(who) {
     :unconvinced => lead >= town.character(who).need
     :believes(current) => Int(version) > Int(current) and lead >= 1
     :denies(answered) => version != answered and lead >= town.character(who).need
   }
+}
+
+spec fn would_catch(town: Town, record: Record, who: Resident, version: Version) -> Bool {
+  is_swayed(town, record, who, version, nudge: 0)
+}
+
+pub spec fn would_take_nudge(town: Town, record: Record, who: Resident, version: Version) -> Bool {
+  friends_who_hold(town, record, who, :believes(version)) > 0
+    and is_swayed(town, record, who, version, nudge: 1)
 }
 
 // A resident wakes with the juiciest version that they would catch, or else unchanged.

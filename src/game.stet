@@ -50,6 +50,7 @@ pub type Game {
   claim every day: Int {
     spent(@diary, day, :gossip) <= 2 and spent(@diary, day, :clerk) <= 3
   }
+  claim 1 <= @day <= 8
   claim every sent in @on_the_road { post.is_trusted(@town, sent.listener, sent.messenger) }
 
   // Nobody believes or denies a version that hasn't been invented.
@@ -106,7 +107,11 @@ pub fn Game.new(take town: Town) -> Game {
   claim every who: Resident { result.belief(who) == first_belief(town, who) }
 
   var record = Record.new()
-  for listener in Resident.all {
+  for done, listener in Resident.all {
+    invariant every who: Resident {
+      record.belief(who) == if Int(who) < done { first_belief(town, who) } else { :unconvinced }
+    }
+
     if not town.character(listener).reads_paper { continue }
     record.add(Conversation {
       day: 1,
@@ -125,13 +130,20 @@ pub fn Game.belief(self, who: Resident) -> Belief { @record.belief(who) }
 pub fn Game.believer_count(self) -> Size { Resident.all.count(who => @belief(who) is :believes(_)) }
 
 pub fn Game.leader(self) -> Role {
+  claim (result == :gossip)
+    == (Resident.all.count(who => @record.belief(who) is :believes(_)) >= 13)
+
   if @believer_count() >= majority { :gossip } else { :clerk }
 }
 
 pub fn Game.is_election_day(self) -> Bool { @day > campaign_days }
 
 // Election day has a morning with no visits, so that the last corrections arrive before the vote.
-pub fn Game.is_over(self) -> Bool { @is_election_day() and @turn == :clerk }
+pub fn Game.is_over(self) -> Bool {
+  claim result == (@day == 8 and @turn == :clerk)
+
+  @is_election_day() and @turn == :clerk
+}
 
 pub fn Game.versions(self) -> List<Version> {
   Version.all.filter(version => Int(version) <= Int(@newest))
@@ -144,7 +156,27 @@ pub fn Game.visits_left(self) -> Int {
   @turn.visits_per_day - @diary.count(entry => entry.day == @day and entry.role == @turn)
 }
 
+// The rules for visits, written apart from the code that applies them.
+spec fn is_allowed(game: Game, visit: Visit) -> Bool {
+  role = if visit is :correct(_) { Role.clerk } else { Role.gossip }
+  allowance = if role == :clerk { 3 } else { 2 }
+  game.day <= 7
+    and game.turn == role
+    and spent(game.diary, game.day, role) < allowance
+    and match visit {
+      :tell(listener, version) =>
+        cascade.would_take_nudge(game.town, game.record, listener, version)
+      :embellish(who) => game.record.belief(who) is :believes(_) and game.newest != :dozen_geese
+      :correct(correction) => Int(correction.version) <= Int(game.newest)
+        and game.record.belief(correction.listener) != :denies(correction.version)
+        and not post.answers(game.on_the_road, correction.listener, correction.version)
+        and post.is_carried(game.town, game.record, correction)
+    }
+}
+
 pub fn Game.refusal(self, visit: Visit) -> Refusal? {
+  claim (result is none) == is_allowed(self, visit)
+
   if @visits_left() <= 0 { return :no_visits_left }
   match (@turn, visit) {
     (:gossip, :tell(listener, version)) => @refusal_to_tell(listener, version)

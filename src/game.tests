@@ -59,6 +59,19 @@ test "a correction arrives at noon the next day, and its listener can then carry
   game.visit(correction(:clara, :friend(:basil)))
 }
 
+test "two corrections can be on the road to one listener, if they name different versions" {
+  var game = small_game(3)
+  game.visit(:embellish(:agnes))
+  game.skip(1)
+  second = Correction { listener: :agnes, version: :four_geese, messenger: :clerk }
+  game.visit(correction(:agnes))
+  game.visit(:correct(second))
+  expect game.visit(:correct(second)) fails :already_sent(:agnes)
+
+  game.skip(2)
+  expect game.belief(:agnes) == :denies(:four_geese)
+}
+
 test "an embellishment dodges a correction that's on the road" {
   var game = small_game(2)
   game.skip(1)

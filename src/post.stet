@@ -55,14 +55,16 @@ fn reception(belief: Belief, named: Version) -> Outcome {
   }
 }
 
-spec fn should_work(town: Town, record: Record, correction: Correction) -> Bool {
+pub spec fn is_carried(town: Town, record: Record, correction: Correction) -> Bool {
   character = town.character(correction.listener)
-  is_carried = match correction.messenger {
+  match correction.messenger {
     :clerk => character.trusts_clerk
     :friend(who) => character.friends.has(who) and record.belief(who) == :denies(correction.version)
   }
+}
 
-  is_carried
+spec fn should_work(town: Town, record: Record, correction: Correction) -> Bool {
+  is_carried(town, record, correction)
     and if record.belief(correction.listener) is :believes(version) {
       version == correction.version
     }
