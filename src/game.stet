@@ -305,8 +305,26 @@ pub fn Game.end_turn(edit self) -> News {
     :clerk => @turn == :gossip and @day == old @day + 1 and @on_the_road == old @on_the_road
   }
 
+  claim if old @turn == :gossip {
+    every who: Resident {
+      @belief(who) == post.belief_after(old @record, old @on_the_road, who)
+    }
+  }
+
+  claim if old @turn == :gossip {
+    post.are_cured_by_clerk(old @record, @record, old @on_the_road)
+  }
+
   claim if old @turn == :clerk {
     every who: Resident { cascade.wakes_with(@town, old @record, who, @belief(who)) }
+  }
+
+  // The news is all that happened, and nothing else.
+  claim match old @turn {
+    :gossip => result.overnight.is_empty()
+      and post.are_true_deliveries(result.deliveries, old @record, old @on_the_road)
+    :clerk => result.deliveries.is_empty()
+      and @record.conversations == (old @record).conversations + result.overnight
   }
 
   match @turn {

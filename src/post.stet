@@ -70,6 +70,52 @@ spec fn should_work(town: Town, record: Record, correction: Correction) -> Bool 
     }
 }
 
+// What someone believes once these corrections have arrived, one after another.
+pub spec fn belief_after(before: Record, corrections: [Correction], who: Resident) -> Belief {
+  last = corrections.last() else return before.belief(who)
+  earlier = corrections[..corrections.size - 1]
+  held = belief_after(before, earlier, who)
+  is_heard = last.listener == who
+    and if last.messenger is :friend(carrier) {
+      belief_after(before, earlier, carrier) == :denies(last.version)
+    }
+
+  is_beside_the_point = held is :believes(version) and version != last.version
+  if is_heard and not is_beside_the_point { :denies(last.version) } else { held }
+}
+
+// `held` is what the listener believed as the correction was due.
+spec fn is_true_outcome(outcome: Outcome, named: Version, is_heard: Bool, held: Belief) -> Bool {
+  match outcome {
+    :recanted => is_heard and held == :believes(named)
+    :forewarned => is_heard and held is not :believes(_) and held != :denies(named)
+    :knew_already => is_heard and held == :denies(named)
+    :missed(believed) => is_heard and held == :believes(believed) and believed != named
+    :messenger_turned => not is_heard
+  }
+}
+
+// The delivery says what became of its correction, which was due just after the earlier ones.
+spec fn is_true_delivery(delivery: Delivery, before: Record, earlier: [Correction]) -> Bool {
+  sent = delivery.correction
+  is_heard = if sent.messenger is :friend(carrier) {
+    belief_after(before, earlier, carrier) == :denies(sent.version)
+  }
+
+  held = belief_after(before, earlier, sent.listener)
+  is_true_outcome(delivery.outcome, sent.version, is_heard, held)
+}
+
+pub spec fn are_true_deliveries(
+  deliveries: [Delivery],
+  before: Record,
+  corrections: [Correction],
+) -> Bool {
+  deliveries.size == corrections.size and every at, delivery in deliveries {
+    delivery.correction == corrections[at] and is_true_delivery(delivery, before, corrections[..at])
+  }
+}
+
 // A correction is judged on arrival, since its listener and messenger may have changed their minds.
 fn deliver(town: Town, edit record: Record, correction: Correction, day: Int) -> Outcome {
   proved require is_trusted(town, correction.listener, correction.messenger)
@@ -80,6 +126,21 @@ fn deliver(town: Town, edit record: Record, correction: Correction, day: Int) ->
       record.belief(who) == :denies(correction.version)
     } else {
       record.belief(who) == (old record).belief(who)
+    }
+  }
+
+  claim is_true_outcome(
+    result,
+    correction.version,
+    is_carried(town, old record, correction),
+    (old record).belief(correction.listener),
+  )
+
+  // The record names the messenger as the one who told them.
+  claim if result is :recanted | :forewarned {
+    record.conversations.last() is some(talk) and match correction.messenger {
+      :clerk => talk.speaker == :clerk
+      :friend(carrier) => talk.speaker is :friend(teller, _) and teller == carrier
     }
   }
 
@@ -97,6 +158,15 @@ pub spec fn answers(corrections: [Correction], who: Resident, version: Version) 
   any correction in corrections { correction.listener == who and correction.version == version }
 }
 
+// The Clerk in person always cures a believer in the version named.
+pub spec fn are_cured_by_clerk(before: Record, after: Record, corrections: [Correction]) -> Bool {
+  every sent in corrections {
+    if sent.messenger == :clerk and before.belief(sent.listener) == :believes(sent.version) {
+      after.belief(sent.listener) is :denies(_)
+    }
+  }
+}
+
 pub fn deliver_all(
   town: Town,
   edit record: Record,
@@ -106,6 +176,13 @@ pub fn deliver_all(
   proved require every sent in corrections { is_trusted(town, sent.listener, sent.messenger) }
   claim continues(old record, record, day, :noon)
   claim if is_all_from_trusted(town, old record) { is_all_from_trusted(town, record) }
+
+  claim every who: Resident {
+    record.belief(who) == belief_after(old record, corrections, who)
+  }
+
+  claim are_true_deliveries(result, old record, corrections)
+  claim are_cured_by_clerk(old record, record, corrections)
 
   // A believer keeps their version unless a correction for them names that very version.
   claim every who: Resident {
@@ -122,7 +199,17 @@ pub fn deliver_all(
   }
 
   var deliveries = List<Delivery>()
-  for correction in corrections {
+  for done, correction in corrections {
+    invariant every who: Resident {
+      record.belief(who) == belief_after(old record, corrections[..done], who)
+    }
+
+    invariant are_true_deliveries(deliveries, old record, corrections[..done])
+    invariant are_cured_by_clerk(old record, record, corrections[..done])
+    invariant every who: Resident {
+      record.belief(who) == (old record).belief(who) or record.belief(who) is :denies(_)
+    }
+
     deliveries.push(Delivery { correction, outcome: deliver(town, edit record, correction, day) })
   }
 

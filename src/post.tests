@@ -32,3 +32,13 @@ test "corrections arrive in the order that they were sent" {
   outcomes = deliver_all(town, edit record, [first, second], 2).map(delivery => delivery.outcome)
   expect outcomes == [:missed(:three_geese), :recanted] and record.belief(:agnes) == no_geese
 }
+
+test "a messenger who takes another correction on the way loses the one that they carry" {
+  var town = lane([:agnes, :basil], 1), record = record_of([geese, no_geese])
+  town.character(:basil).trusts_clerk = true
+  displacing = Correction { listener: :basil, version: :four_geese, messenger: :clerk }
+  carried = Correction { listener: :agnes, version: :three_geese, messenger: :friend(:basil) }
+  (corrections, belief) = each(([displacing, carried], geese), ([carried, displacing], no_geese))
+  _ = deliver_all(town, edit record, corrections, 2)
+  expect record.belief(:agnes) == belief and record.belief(:basil) == :denies(:four_geese)
+}
