@@ -1,4 +1,4 @@
-import ./fixtures { lane, no_geese }
+import ./fixtures { lane, no_geese, random_campaign, unwrapped }
 import ./post { Correction }
 import ./town { Town }
 
@@ -43,4 +43,76 @@ test "each resident is listed exactly once" (number: Int) {
 test "the day after the campaign is called election day" {
   talk = Conversation { day: 8, hour: :noon, speaker: :clerk, listener: :agnes, belief: no_geese }
   expect link(talk) == "from the Clerk (election day)"
+}
+
+const sections: List<(Belief, Text)> = [
+  (:believes(:three_geese), "three geese"),
+  (:believes(:four_geese), "FOUR geese, in a stolen overcoat"),
+  (:believes(:five_geese), "FIVE geese, and one is wanted in France"),
+  (:believes(:dozen_geese), "TWELVE geese, working in shifts"),
+  (:denies(:three_geese), "not 3 geese"),
+  (:denies(:four_geese), "not 4 geese"),
+  (:denies(:five_geese), "not 5 geese"),
+  (:denies(:dozen_geese), "not 12 geese"),
+  (:unconvinced, "presumably a person"),
+]
+
+fn expected_chain(talks: [Conversation], talk: Conversation) -> Text {
+  time: Text = match (talk.day, talk.hour) {
+    (8, _) => "election day"
+    (day, :night) => "night {day}"
+    (day, _) => "day {day}"
+  }
+
+  match talk.speaker {
+    :paper => "from the Bugle ({time})"
+    :gossip => "from the Gossip ({time})"
+    :clerk => "from the Clerk ({time})"
+    :friend(who, heard_in) => "from {who.title} ({time}), {expected_chain(talks, talks[heard_in])}"
+  }
+}
+
+// Works the report out from the conversations alone, and checks every word up to the winner.
+fn check_report(game: Game) {
+  talks = game.record.conversations
+  var expected: List<Text> = ["WHO BELIEVES WHAT, AND WHO TOLD THEM"], against = 0
+  for (belief, wording) in sections {
+    holders: List<Text> = Resident.all.filter_map(who => {
+      match talks.last_where(talk => talk.listener == who) {
+        some(talk) if talk.belief == belief => "{who.title} {expected_chain(talks, talk)}"
+        none if belief == :unconvinced => "{who.title} has been persuaded by nobody"
+        else => none
+      }
+    })
+
+    if holders.is_empty() { continue }
+    expected += ["\"The mayor is {wording}.\" ({holders.size})"] + holders
+    if belief is :believes(_) { against += holders.size }
+  }
+
+  expected.push(
+    "THE RESULT Votes for the mayor: {25 - against}. Votes against the geese: {against}."
+  )
+  expected.push(if against >= 13 { "THE GOSSIP" } else { "THE CLERK" })
+  expect unwrapped(report(game).replace("=", "")).cut_text(" WINS.").0 == expected.join(" ")
+}
+
+test "the report gives each resident's belief and chain, and the vote" (number: Int) {
+  for game in random_campaign(number) { check_report(game) }
+}
+
+test "the report has a section for each of the nine beliefs" {
+  games = List.filled_by(8, number => number).flat_map(number => random_campaign(number))
+  for (belief, _) in sections {
+    showing = games.last_where(game => Resident.all.any(who => game.belief(who) == belief))
+    check_report(showing else panic("nobody in these campaigns holds {belief}"))
+  }
+
+  expect sections.size == 2 * Version.all.size + 1
+}
+
+test "one vote decides which winner is announced" {
+  var town = Town.of_strangers()
+  for who in Resident.all[..each(12, 13)] { town.character(who).reads_paper = true }
+  check_report(Game.new(town))
 }

@@ -1,4 +1,6 @@
-// Small hand-made towns for the other tests.
+// Towns and games for the other tests.
+import random
+import ./game { Game }
 import ./record { Conversation, Record, Speaker }
 import ./story { Belief }
 import ./town { Need, Resident, Town }
@@ -33,3 +35,21 @@ pub fn record_of(beliefs: [Belief]) -> Record {
 
   record
 }
+
+// Returns the game as each turn ends, and last as it's over. Both sides visit at random.
+pub fn random_campaign(number: Int) -> List<Game> {
+  var game = Game.new(Town.numbered(number)), rng = random.new(number), stages = List<Game>()
+  while not game.is_over() {
+    while rng.choice(game.legal_visits()) is some(visit) {
+      game.visit(visit) catch _ { panic("the game refused a visit that it offered") }
+    }
+
+    stages.push(game)
+    _ = game.end_turn()
+  }
+
+  stages + [game]
+}
+
+// Puts the text on one line, so that wrapping doesn't matter.
+pub fn unwrapped(text: Str) -> Text { text.words().list().join(" ") }

@@ -1,6 +1,4 @@
-import ./fixtures { lane }
-
-fn unwrapped(text: Str) -> Text { text.words().list().join(" ") }
+import ./fixtures { lane, unwrapped }
 
 fn end_turn(edit game: Game) -> Text {
   news = game.end_turn()
