@@ -1,4 +1,5 @@
-import ./fixtures { lane, unwrapped }
+import ./fixtures { lane, random_campaign, unwrapped }
+import ./post { Outcome }
 
 fn end_turn(edit game: Game) -> Text {
   news = game.end_turn()
@@ -29,4 +30,73 @@ test "a day is told as it happened" {
   )
   expect noon.contains(`Basil hears "not 3" from the Clerk and recants.`)
   expect noon.contains(`Digby hears "not 3" from the Clerk, and is forewarned.`)
+}
+
+fn basil_arrives(outcome: Outcome) -> Text {
+  correction = Correction { listener: :agnes, version: :four_geese, messenger: :friend(:basil) }
+  arrival(Delivery { correction, outcome })
+}
+
+test basil_arrives {
+  :recanted             => `Agnes hears "not 4" from Basil and recants. "I had already told my mother."`
+  :forewarned           => `Agnes hears "not 4" from Basil, and is forewarned.`
+  :knew_already         => `Agnes hears "not 4" from Basil, but knew that already.`
+  :missed(:dozen_geese) => `Agnes hears "not 4" from Basil, and is unmoved. "Of course not. She's 12 geese."`
+  :messenger_turned     => `Agnes never hears "not 4": Basil had a change of mind on the way.`
+}
+
+test "a correction is reported as lost when the Gossip turns its messenger" {
+  var town = lane([:agnes, :basil], 3)
+  town.character(:agnes).reads_paper = true
+  town.character(:basil).trusts_clerk = true
+  town.character(:basil).need = 2
+  var game = Game.new(town).at_next_noon()
+  game.visit(:correct(Correction { listener: :basil, version: :three_geese, messenger: :clerk }))
+  game = game.at_next_noon()
+
+  sent = Correction { listener: :agnes, version: :three_geese, messenger: :friend(:basil) }
+  game.visit(:correct(sent))
+  expect unwrapped(visit(game, :correct(sent)))
+    == `- A correction sets out for Agnes the baker, carried by Basil: "The mayor is not 3 geese."`
+  expect end_turn(edit game) == "The night passes without a honk."
+
+  game.visit(:embellish(:agnes))
+  expect unwrapped(visit(game, :embellish(:agnes))).starts_with("- The Gossip takes Agnes aside.")
+  game.visit(:tell(:basil, :four_geese))
+  told = unwrapped(visit(game, :tell(:basil, :four_geese)))
+  expect told.starts_with("- The Gossip steers Agnes toward Basil the bell ringer.")
+  expect told.ends_with("Basil now believes in 4 geese.")
+  expect end_turn(edit game)
+    == "At noon, yesterday's corrections limp in. "
+      + `- Agnes never hears "not 3": Basil had a change of mind on the way.`
+}
+
+test "a night's bulletin names just those who changed, and who told them" (number: Int) {
+  for dusk in random_campaign(number) {
+    if dusk.turn != :clerk or dusk.is_over() { continue }
+    var dawn = copy dusk
+    items = end_turn(edit dawn).split_text(" - ").list()
+    for who in Resident.all {
+      mentions = items.filter(item => item.contains("{who.title} (from"))
+      if dawn.belief(who) == dusk.belief(who) {
+        expect mentions.is_empty()
+      } else {
+        expect mentions is [item]
+          and dawn.belief(who) is :believes(version)
+          and dawn.record.trail(who)[0].speaker is :friend(teller, _)
+          and item.starts_with("{version.geese} geese: ")
+          and item.contains("{who.title} (from {teller.title})")
+      }
+    }
+  }
+}
+
+test "a noon's bulletin has each correction, in the order sent" (number: Int) {
+  for morning in random_campaign(number) {
+    if morning.turn != :gossip { continue }
+    var noon = copy morning
+    news = noon.end_turn()
+    items = unwrapped(bulletin(noon, news).join("\n")).split_text(" - ").map(item => "{item}")
+    expect items[1..] == news.deliveries.map(arrival)
+  }
 }
