@@ -1,4 +1,4 @@
-import ./fixtures { lane }
+import ./fixtures { lane, random_campaign, unwrapped }
 import ./town { Town }
 
 // Once Basil is convinced, the story runs on down the lane.
@@ -44,4 +44,83 @@ test "a profile says what it would take to convince someone" {
       Basil has been persuaded by nobody
     Friends on 3 geese: 1 for, 0 against, and it takes a lead of 2.
     """
+}
+
+test "both sides are shown the map, the count and every correction on the road" (number: Int) {
+  for game in random_campaign(number) {
+    believers = Resident.all.count(who => game.belief(who) is :believes(_))
+    unused = 3 - game.diary.count(entry => entry.visit is :embellish(_))
+    travelers = game.on_the_road.map(sent => {
+      carrier: Str = if sent.messenger is :friend(who) { who.title } else { "the Clerk" }
+      "\"not {sent.version.geese}\" to {sent.listener.title} via {carrier}"
+    })
+
+    road: Text = if travelers.is_empty() { "" } else { " On the road: {series(travelers)}." }
+    expect unwrapped(situation(game))
+      == "{unwrapped(town_map.draw(game))} "
+        + "Believers: {believers} (13 would unseat the mayor). Embellishments left: {unused}.{road}"
+  }
+}
+
+test "a refusal gives the real reason" {
+  var game = small_game().at_next_noon()
+  sent = Correction { listener: :basil, version: :three_geese, messenger: :clerk }
+  expect objection(game, "correct basil 3 via digby") == "Basil doesn't trust Digby. Try the Clerk."
+  game.visit(:correct(sent))
+  expect objection(game, "correct basil 3") == "That correction is already on its way to Basil."
+
+  game = game.at_next_noon()
+  expect objection(game, "correct basil 3") == "Basil already holds that correction."
+  expect objection(game, "correct clara 3 via clerk") == "Clara doesn't trust the Clerk. Try Basil."
+
+  _ = game.end_turn()
+  expect objection(game, "tell basil 3")
+    == "Basil has had the correction to that version. Another one might work."
+  for _ in 0..2 { game.visit(:embellish(:agnes)) }
+  expect objection(game, "embellish agnes") == "You have no visits left today."
+
+  game = game.at_next_noon()
+  _ = game.end_turn()
+  game.visit(:embellish(:agnes))
+  expect objection(game, "embellish agnes") == "No more geese will fit in the coat."
+}
+
+fn objection(game: Game, line: Str) -> Text {
+  :visit(visit) = commands.parse(line, game) else panic("that isn't a visit")
+  explain(game, game.refusal(visit) else panic("the visit is allowed"))
+}
+
+test "a profile follows a belief to its source, and tallies the versions that could replace it" {
+  var game = small_game()
+  game.visit(:tell(:basil, :three_geese))
+  game.visit(:embellish(:agnes))
+  expect profile(game, :basil).lines()[1..] == [
+    `"The mayor is three geese."`,
+    "  Basil from Agnes (day 1), from the Bugle (day 1)",
+    "Friends on 4 geese: 1 for, 0 against, and it takes a lead of 1.",
+  ]
+}
+
+test "the forecast counts the corrections on the road, and comes true" (number: Int) {
+  for game in random_campaign(number) {
+    var left_alone = copy game
+    while not left_alone.is_over() { left_alone = left_alone.at_next_noon() }
+    believers = left_alone.believer_count()
+    winner = if believers >= 13 { "Gossip" } else { "Clerk" }
+    expect forecast(game).ends_with("Believers at the vote: {believers}. The {winner} would win.")
+  }
+}
+
+test "the list of moves names just those who can be visited" (number: Int) {
+  for game in random_campaign(number) {
+    var next = copy game
+    if not next.is_over() { _ = next.end_turn() }
+    listed = moves(next)
+    for who in Resident.all {
+      expect listed.contains(who.title) == next.legal_visits().any(visit => match visit {
+        :tell(listener, _) | :embellish(listener) => listener == who
+        :correct(sent) => sent.listener == who
+      })
+    }
+  }
 }

@@ -1,4 +1,4 @@
-import ./fixtures { lane }
+import ./fixtures { lane, random_campaign }
 import ./post { Correction }
 
 test "the map shows each kind of line and belief" {
@@ -22,4 +22,23 @@ test "every friendship is drawn" (number: Int) {
   down = [2, 5, 8, 11].sum(at => lines[at].count("|"))
   drawn = picture.count("------") + (picture.count("`-.") + picture.count(".-'")) / 2 + down
   expect 2 * drawn == Resident.all.sum(who => game.town.character(who).friends.size)
+}
+
+test "each house shows its own resident's need, trust and belief" (number: Int) {
+  for game in random_campaign(number) {
+    lines = (draw(game) + "\n ").lines().map(line => line.pad_end(80))
+    for at, who in Resident.all {
+      (top, left) = (3 * (at / 5), 2 + 16 * (at % 5))
+      character = game.town.character(who)
+      star = if character.trusts_clerk { "*" } else { "" }
+      expect lines[top][left..left + 8].trim() == "{who.title}:{character.need}{star}"
+
+      shown = lines[top + 1][left..left + 8].trim()
+      match game.belief(who) {
+        :unconvinced => expect shown == "" or shown == "|"
+        :believes(version) => expect shown == "{version.geese} GEESE"
+        :denies(version) => expect shown == "(not {version.geese})"
+      }
+    }
+  }
 }
