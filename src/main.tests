@@ -1,5 +1,15 @@
 // These tests run the real main on a simulated machine.
+import random { Rng }
 import server/scenarios { run_command }
+import ./advice
+import ./commands { Mistake }
+import ./election
+import ./game { Visit }
+import ./post { Correction }
+import ./prose
+import ./story { Version }
+import ./town { Resident }
+import ./town_map
 
 fn with_tool(scene: fn()) { scenarios.run(main, autostart: false, scene) }
 
@@ -73,4 +83,125 @@ test "asking for advice costs nothing" with scenarios {
     output = played("gossip", "map\nmoves\nforecast\nwho a\nhint\nhelp\n")
     expect output.count("Day 1, 2 visits left") == 7 and not output.contains("isn't a command")
   })
+}
+
+// What to type, and all that the program should then print. It's worked out on a game of its own,
+// which only ever hears of the legal visits.
+type Script { game: Game, rng: Rng, input: Text = "", output: Text = "" }
+
+fn Script.print(edit self, text: Str) { @output.add("{text}\n") }
+
+fn Script.answer(edit self, line: Str) {
+  visits = if @game.visits_left() == 1 { "visit" } else { "visits" }
+  @print("\nDay {@game.day}, {@game.visits_left()} {visits} left. What now, {@game.turn.title}?")
+  @input.add("{line}\n")
+}
+
+fn Script.pay(edit self, visit: Visit) {
+  @game.visit(visit)
+  @print(narration.visit(@game, visit))
+}
+
+// Types a line that should cost nothing.
+fn Script.dawdle(edit self) {
+  who = Resident.all[@rng.below(25)]
+  version = Version.all[@rng.below(4)]
+  visits: List<Visit> = [
+    :tell(who, version),
+    :embellish(who),
+    :correct(Correction {
+      listener: who,
+      version,
+      messenger: :friend(Resident.all[@rng.below(25)]),
+    }),
+  ]
+
+  var lines: List<(Text, Text)> = [
+    ("honk", Mistake.unknown_command.message),
+    ("end now", Mistake.unknown_command.message),
+    ("who", Mistake.bad_who.message),
+    ("tell zelda", Mistake.unknown_resident.message),
+    ("correct {who.name} 7", Mistake.unknown_version.message),
+    ("map", advice.situation(@game)),
+    ("moves", advice.moves(@game)),
+    ("forecast", advice.forecast(@game)),
+    ("who {who.name}", advice.profile(@game, who)),
+    ("help", advice.help(@game.turn)),
+  ]
+
+  for visit in visits {
+    if @game.refusal(visit) is some(refusal) {
+      lines.push((commands.spell(visit), advice.explain(@game, refusal)))
+    }
+  }
+
+  (line, reply) = lines[@rng.below(lines.size)]
+  @answer(line)
+  @print(reply)
+}
+
+fn Script.player_turn(edit self) {
+  @print(advice.situation(@game))
+
+  // Hints are slow, so there's just one.
+  if @game.day == 6 {
+    @answer("hint")
+    @print(advice.hint(@game))
+  }
+
+  while @game.visits_left() > 0 {
+    while @rng.below(3) > 0 { @dawdle() }
+    choice = if @rng.below(6) == 0 { none } else { @rng.choice(@game.legal_visits()) }
+    visit = choice else return @answer("end")
+    @answer(commands.spell(visit))
+    @pay(visit)
+  }
+}
+
+fn Script.computer_turn(edit self, level: Level) {
+  visits = opponent.plan(@game, level)
+  @print(
+    "\nThe {@game.turn.title} {if visits.is_empty() { "stays at home" } else { "goes visiting" }}."
+  )
+  for visit in visits { @pay(visit) }
+}
+
+fn Script.end_turn(edit self) {
+  news = @game.end_turn()
+  for line in narration.bulletin(@game, news) { @print(line) }
+}
+
+fn script_for(seat: Seat, number: Int, level: Level) -> Script {
+  var script = Script { game: Game.new(Town.numbered(number)), rng: random.new(number) }
+  script.print(narration.opening(number))
+  script.print("")
+  script.print(if seat.role is some(role) { advice.help(role) } else { town_map.legend })
+  for day in 1..=7 {
+    script.print(prose.heading("DAY {day} OF 7"))
+    if seat == :watch { script.print(advice.situation(script.game)) }
+    for side in [Seat.gossip, :clerk] {
+      if seat == side { script.player_turn() } else { script.computer_turn(level) }
+      script.end_turn()
+    }
+  }
+
+  script.print(prose.heading("ELECTION DAY"))
+  script.end_turn()
+  script.print("\n{town_map.draw(script.game)}\n{election.report(script.game)}")
+  script.print("\nFor a rematch in this town, pass --town {number}.")
+  script
+}
+
+fn check_script(arguments: Str, script: Script) {
+  ran = run_command(arguments, input: script.input)
+  expect ran.exit_code == 0 and ran.stderr == ""
+  expect ran.stdout == script.output
+}
+
+test "mistyped, refused and free commands leave the rest of the game as it was" (
+  number: Int,
+  seat: Seat,
+) with scenarios {
+  script = script_for(seat, number, :easy)
+  with_tool(() => check_script("{seat.name} --town {number} --level easy", script))
 }
