@@ -1,4 +1,4 @@
-import ./fixtures { lane, random_campaign, unwrapped }
+import ./fixtures { forked_town, lane, random_campaign, unwrapped }
 import ./town { Town }
 
 // Once Basil is convinced, the story runs on down the lane.
@@ -14,6 +14,7 @@ expect moves(small_game()) == "  embellish NAME   Agnes\n  tell NAME 3      Basi
 expect moves(small_game().at_next_noon()) == "  correct NAME 3 (forewarns)   Basil"
 expect moves(Game.new(Town.of_strangers())) == "There's nobody to visit. Type end."
 expect hint(small_game()) == "Try: tell basil 3"
+expect hint(Game.new(forked_town())) == "Try: tell irene 3"  // Only the hard level finds this.
 expect hint(Game.new(Town.of_strangers())) == "Try: end"
 
 test "the list of moves warns of a correction to the wrong version" {

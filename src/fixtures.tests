@@ -20,6 +20,18 @@ pub fn lane(residents: [Resident], need: Need) -> Town {
   town
 }
 
+// Two lanes lead from Agnes, who reads the paper, and it takes a nudge to start the story down
+// either. Basil's is longer, but the Clerk can block it at Digby. Irene's is out of the Clerk's
+// reach.
+pub fn forked_town() -> Town {
+  long: List<Resident> = [:henry, :greta, :felix, :edith, :digby, :clara, :basil]
+  var town = lane(long + [:agnes, :irene, :jonah, :kitty, :lloyd, :mabel], 1)
+  town.character(:agnes).reads_paper = true
+  town.character(:digby).trusts_clerk = true
+  for who in [Resident.basil, :irene] { town.character(who).need = 2 }
+  town
+}
+
 // Gives the beliefs to Agnes, Basil, Clara and so on, straight from a source.
 pub fn record_of(beliefs: [Belief]) -> Record {
   var record = Record.new()

@@ -205,3 +205,18 @@ test "mistyped, refused and free commands leave the rest of the game as it was" 
   script = script_for(seat, number, :easy)
   with_tool(() => check_script("{seat.name} --town {number} --level easy", script))
 }
+
+test "the computer plays at the level asked for, or else at normal" with scenarios {
+  set_time_limit(120s)
+  seat = each(Seat.all)
+  scripts = Level.all.map(level => script_for(seat, 1, level))
+  expect Set.of(scripts.map(script => script.output)).size == 3
+
+  with_tool(() => {
+    for level in Level.all {
+      check_script("{seat.name} --town 1 --level {level.name}", scripts[Int(level)])
+    }
+
+    check_script("{seat.name} --town 1", scripts[Int(Level.normal)])
+  })
+}

@@ -1,4 +1,4 @@
-import ./fixtures { lane }
+import ./fixtures { forked_town, lane }
 import ./town { Town }
 
 // A side with no level stays at home.
@@ -19,6 +19,10 @@ fn gossip_wins(town_count: Int, gossip: Level?, clerk: Level?) -> Int {
   List
     .filled_by(town_count, number => campaign(number, gossip, clerk).leader())
     .count(winner => winner == :gossip)
+}
+
+fn believers_in_all(gossip: Level, clerk: Level) -> Int {
+  List.filled_by(5, number => campaign(number, gossip, clerk).believer_count()).sum()
 }
 
 test "the computer stays within each day's visits" {
@@ -47,6 +51,18 @@ test "the Gossip picks the listener who sets off a cascade" {
   town.character(:agnes).reads_paper = true
   for who in [Resident.basil, :clara] { town.character(who).need = 2 }
   expect plan(Game.new(town), :normal)[0] == :tell(:clara, :three_geese)
+}
+
+test "only the hard level foresees that the Clerk will block the longer cascade" {
+  game = Game.new(forked_town())
+  expect plan(game, :normal)[0] == :tell(:basil, :three_geese)
+  expect plan(game, :hard)[0] == :tell(:irene, :three_geese)
+}
+
+test "in either role, hard does better than normal against a normal opponent" {
+  set_time_limit(120s)
+  even = believers_in_all(:normal, :normal)
+  expect believers_in_all(:normal, :hard) < even < believers_in_all(:hard, :normal)
 }
 
 test "the Clerk gets ahead of a cascade before chasing it" {
