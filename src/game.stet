@@ -50,6 +50,17 @@ pub type Game {
   claim every day: Int {
     spent(@diary, day, :gossip) <= 2 and spent(@diary, day, :clerk) <= 3
   }
+
+  // Within a turn, each conversation or correction is paid for by a visit in today's diary.
+  claim every method {
+    if @day == old @day and @turn == old @turn {
+      @record.conversations.size + @on_the_road.size - spent(@diary, @day, @turn)
+        == (old @record).conversations.size
+          + (old @on_the_road).size
+          - spent(old @diary, @day, @turn)
+    }
+  }
+
   claim 1 <= @day <= 8
   claim every sent in @on_the_road { post.is_trusted(@town, sent.listener, sent.messenger) }
 
