@@ -55,3 +55,10 @@ test "someone who changes their mind in the night still passes on what they beli
   expect record.belief(:agnes) == more_geese and record.belief(:clara) == geese
   expect record.trail(:clara).map(talk => talk.speaker) == [:friend(:agnes, 0), :gossip]
 }
+
+test "the teller is the first friend who believes that version" {
+  var town = lane([:agnes], 1), record = record_of([:unconvinced, geese, more_geese, more_geese])
+  for friend in [Resident.basil, :clara, :digby] { town.befriend(:agnes, friend) }
+  spread_overnight(town, edit record, 1)
+  expect record.trail(:agnes).map(talk => talk.listener) == [:agnes, :clara]
+}

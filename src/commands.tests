@@ -11,6 +11,9 @@ expect read("c a 3 via clerk") is :visit(:correct(sent)) and sent.messenger == :
 expect read("") fails :unknown_command
 expect read("end it all") fails :unknown_command
 expect read("tell zelda") fails :unknown_resident
+expect read("tell agnes 3 4") fails :bad_tell
+expect read("embellish agnes basil") fails :bad_embellish
+expect read("correct agnes 3 by basil") fails :bad_correct
 expect read("tell") fails :bad_tell
 expect read("embellish") fails :bad_embellish
 expect read("correct agnes") fails :bad_correct
@@ -24,6 +27,30 @@ test "tell picks the juiciest version that would work" {
   game.visit(:embellish(:agnes))
   expect parse("tell basil", game) == :visit(:tell(:basil, :four_geese))
   expect parse("tell digby", game) == :visit(:tell(:digby, :three_geese))
+}
+
+test "a tell that can't work is about a version that a friend believes, or else the newest" {
+  var town = lane([:agnes, :basil], 3)
+  for who in [Resident.agnes, :clara] { town.character(who).reads_paper = true }
+  var game = Game.new(town)
+  game.visit(:embellish(:clara))
+  expect parse("tell basil", game) == :visit(:tell(:basil, :three_geese))
+  expect parse("tell digby", game) == :visit(:tell(:digby, :four_geese))
+}
+
+test "with no via, the messenger is the Clerk if trusted, or else the first suitable friend" {
+  var town = lane([:agnes, :basil, :clara], 2)
+  for friend in [Resident.digby, :edith] { town.befriend(:basil, friend) }
+  for who in [Resident.clara, :digby, :edith] { town.character(who).trusts_clerk = true }
+  (is_clerk_trusted, messenger) = each((true, Messenger.clerk), (false, Messenger.friend(:clara)))
+  town.character(:basil).trusts_clerk = is_clerk_trusted
+  var game = Game.new(town).at_next_noon()
+  for listener in [Resident.edith, :clara, :digby] {
+    game.visit(:correct(Correction { listener, version: :three_geese, messenger: :clerk }))
+  }
+
+  expect parse("correct basil 3", game.at_next_noon())
+    == :visit(:correct(Correction { listener: :basil, version: :three_geese, messenger }))
 }
 
 test "every legal visit can be typed" (number: Int) {

@@ -9,6 +9,13 @@ test "friendship is mutual, and only between neighbors" (number: Int) {
   }
 }
 
+test "friends are listed once each, in the alphabet's order" (number: Int) {
+  town = Town.numbered(number)
+  for who in Resident.all {
+    expect town.character(who).friends == Resident.all.filter(other => town.are_friends(who, other))
+  }
+}
+
 test "the story could reach everyone" (number: Int) {
   town = Town.numbered(number)
   expect town.is_connected()

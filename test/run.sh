@@ -34,6 +34,12 @@ number=$(sed -n 's/.*pass --town \([0-9]*\)\./\1/p' first)
 "$PROGRAM" watch --town "$number" > second
 cmp first second
 
+# Input that can't be read, such as a folder, exits with 1.
+status=0
+"$PROGRAM" gossip --town 1 < . > out 2> errors || status=$?
+test "$status" = 1
+grep -q '^limping-correction: "standard input"' errors
+
 # A 20 MB line, bytes that aren't text and a flood of nonsense don't use up a visit.
 {
   head -c 20000000 /dev/zero
