@@ -1,4 +1,5 @@
 import ./fixtures { forked_town, lane, random_campaign, unwrapped }
+import ./game { Visit }
 import ./town { Town }
 
 // Once Basil is convinced, the story runs on down the lane.
@@ -112,16 +113,53 @@ test "the forecast counts the corrections on the road, and comes true" (number: 
   }
 }
 
-test "the list of moves names just those who can be visited" (number: Int) {
-  for game in random_campaign(number) {
-    var next = copy game
-    if not next.is_over() { _ = next.end_turn() }
-    listed = moves(next)
-    for who in Resident.all {
-      expect listed.contains(who.title) == next.legal_visits().any(visit => match visit {
-        :tell(listener, _) | :embellish(listener) => listener == who
-        :correct(sent) => sent.listener == who
-      })
+// The row of the list of moves that a visit belongs in, and the name that it puts there.
+fn listing(game: Game, visit: Visit) -> (Text, Text) {
+  match visit {
+    :tell(listener, version) => ("tell NAME {version.geese}", listener.title)
+    :embellish(believer) => ("embellish NAME", believer.title)
+    :correct(sent) => {
+      held = game.belief(sent.listener)
+      effect = if held == :believes(sent.version) {
+        "cures"
+      } else if held is :believes(_) {
+        "misses"
+      } else {
+        "forewarns"
+      }
+
+      ("correct NAME {sent.version.geese} ({effect})", sent.listener.title)
     }
   }
 }
+
+test "the list of moves has each legal visit in its row, and no others" (number: Int) {
+  for stage in random_campaign(number) {
+    var game = copy stage
+    if not game.is_over() { _ = game.end_turn() }
+    var listed = Set<(Text, Text)>(), form = ""
+    for line in moves(game).lines() {
+      (start, some(rest)) = line.cut_text("   ") else continue
+      if not start.is_empty() { form = start.trim() }
+      for word in rest.replace(",", "").words() {
+        if word != "and" { listed.add((form, word)) }
+      }
+    }
+
+    expect listed == Set.of(game.legal_visits().map(visit => listing(game, visit)))
+  }
+}
+
+test "a profile counts the friends who hold the correction" {
+  var game = small_game().at_next_noon()
+  game.visit(:correct(Correction { listener: :basil, version: :three_geese, messenger: :clerk }))
+  expect profile(game.at_next_noon(), :clara) == """
+    Clara the chemist trusts Basil and Digby.
+    "The mayor is presumably a person."
+      Clara has been persuaded by nobody
+    Friends on 3 geese: 0 for, 1 against, and it takes a lead of 1.
+    """
+}
+
+expect help(:gossip).contains("You are the Gossip, with 2 visits each morning.")
+expect help(:clerk).contains("You are the Clerk, with 3 visits each afternoon.")

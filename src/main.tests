@@ -32,6 +32,7 @@ test "the game asks for a role until it gets one" with scenarios {
   with_tool(() => {
     output = played("", "goose\n\n Clerk\r\n")
     expect output.count("Who are you?") == 3 and output.contains("What now, Clerk?")
+    expect played("", "sip\ng\n").count("Who are you?") == 2
     expect played("", "w\n").contains("WHO BELIEVES WHAT")
   })
 }

@@ -100,3 +100,16 @@ test "a noon's bulletin has each correction, in the order sent" (number: Int) {
     expect items[1..] == news.deliveries.map(arrival)
   }
 }
+
+test "each embellishment announces its own version" {
+  var town = lane([:agnes], 1)
+  town.character(:agnes).reads_paper = true
+  var game = Game.new(town)
+  for geese in ["FOUR", "FIVE", "TWELVE"] {
+    game.visit(:embellish(:agnes))
+    expect unwrapped(visit(game, :embellish(:agnes))).contains("The mayor is {geese} geese")
+    for _ in 0..2 { _ = game.end_turn() }
+  }
+}
+
+expect unwrapped(opening(42)).contains("(town 42) votes in 7 days, and if 13 of its 25 residents")
