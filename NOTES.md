@@ -29,6 +29,8 @@
   correction, and its holder can then fall for the old version again.
 - A correction can forewarn someone who doesn't believe the story, but can't name a version that
   hasn't been invented. It may be sent to a believer in another version, in case they change.
+- Several corrections can be on the road to one listener, but only one for each version.
+- Someone whose mind is changed in the night still passes on, that night, what they believed at dusk.
 - Corrections arrive in the order sent, and one is lost if its messenger no longer holds it by then.
 - With no version, `tell` uses the juiciest that would work. With no `via`, `correct` uses the Clerk
   if they're trusted. Otherwise the teller or messenger is the first suitable friend in the alphabet.
