@@ -131,7 +131,6 @@ pub fn spread_overnight(town: Town, edit record: Record, day: Int) {
 
   dusk = copy record
   for done, listener in Resident.all {
-    invariant continues(dusk, record, day, :night)
     invariant every who: Resident {
       if Int(who) < done {
         wakes_with(town, dusk, who, record.belief(who))

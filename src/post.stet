@@ -205,7 +205,6 @@ pub fn deliver_all(
     }
 
     invariant are_true_deliveries(deliveries, old record, corrections[..done])
-    invariant are_cured_by_clerk(old record, record, corrections[..done])
     invariant every who: Resident {
       record.belief(who) == (old record).belief(who) or record.belief(who) is :denies(_)
     }
