@@ -53,6 +53,28 @@ test "with no via, the messenger is the Clerk if trusted, or else the first suit
     == :visit(:correct(Correction { listener: :basil, version: :three_geese, messenger }))
 }
 
+test "with no via, a friend who's about to drop the correction is passed over" {
+  is_turned_overnight = each(true, false)
+  var town = lane([:agnes, :clara, :basil, :digby], 3)
+  town.character(:agnes).reads_paper = true
+  for who in [Resident.clara, :digby] { town.character(who).trusts_clerk = true }
+  if is_turned_overnight { town.character(:clara).need = 1 }
+  var game = Game.new(town).at_next_noon()
+  for listener in [Resident.clara, :digby] {
+    game.visit(:correct(Correction { listener, version: :three_geese, messenger: :clerk }))
+  }
+
+  // Clara will either catch four geese from Agnes, or swap her "not 3" for the Clerk's "not 4".
+  _ = game.end_turn()
+  game.visit(:embellish(:agnes))
+  _ = game.end_turn()
+  if not is_turned_overnight {
+    game.visit(:correct(Correction { listener: :clara, version: :four_geese, messenger: :clerk }))
+  }
+
+  expect parse("correct basil 3", game) == parse("correct basil 3 via digby", game)
+}
+
 test "every legal visit can be typed" (number: Int) {
   var game = Game.new(Town.numbered(number)), rng = random.new(number)
   while not game.is_over() {
