@@ -1,4 +1,4 @@
-import ./fixtures { forked_town, lane, random_campaign, unwrapped }
+import ./fixtures { clerk_decisions, forked_town, lane, random_campaign, unwrapped }
 import ./game { Visit }
 import ./town { Town }
 
@@ -163,3 +163,31 @@ test "a profile counts the friends who hold the correction" {
 
 expect help(:gossip).contains("You are the Gossip, with 2 visits each morning.")
 expect help(:clerk).contains("You are the Clerk, with 3 visits each afternoon.")
+
+// Types a correction, pays no more visits, and returns what the next noon's bulletin says of it.
+fn noon_report(take game: Game, line: Str) -> Text {
+  :visit(visit) = commands.parse(line, game) else panic("that isn't a visit")
+  game.visit(visit)
+  _ = game.end_turn()
+  news = game.end_turn()
+  unwrapped(narration.bulletin(game, news).last() else panic("a correction was due"))
+}
+
+test "if any messenger would get through, so does the one that the game picks or suggests" (
+  number: Int,
+) {
+  for game in clerk_decisions(number) {
+    for visit in game.legal_visits() {
+      :correct(sent) = visit else panic("the Clerk only sends corrections")
+      if noon_report(game, commands.spell(visit)).contains("never hears") { continue }
+      line = "correct {sent.listener.name} {sent.version.geese}"
+      report = noon_report(game, line)
+      expect not report.contains("never hears")
+
+      // Nobody can be their own messenger, so this is refused with a suggestion.
+      refusal = unwrapped(objection(game, "{line} via {sent.listener.name}"))
+      expect refusal.cut_text("Try ").1 is some(suggested)
+        and report.contains("from {suggested.trim_suffix(".")}")
+    }
+  }
+}

@@ -63,5 +63,21 @@ pub fn random_campaign(number: Int) -> List<Game> {
   stages + [game]
 }
 
+// Returns the game just before each of the Clerk's visits in a random campaign.
+pub fn clerk_decisions(number: Int) -> List<Game> {
+  stages = random_campaign(number)
+  var decisions = List<Game>()
+  for at, dusk in stages {
+    if dusk.turn != :clerk { continue }
+    var game = (copy stages[at - 1]).at_next_noon()
+    for sent in dusk.on_the_road {
+      decisions.push(game)
+      game.visit(:correct(sent)) catch _ { panic("the campaign made this very visit") }
+    }
+  }
+
+  decisions
+}
+
 // Puts the text on one line, so that wrapping doesn't matter.
 pub fn unwrapped(text: Str) -> Text { text.words().list().join(" ") }
