@@ -32,7 +32,9 @@
 - Several corrections can be on the road to one listener, but only one for each version.
 - Someone whose mind is changed in the night still passes on, that night, what they believed at dusk.
 - Corrections arrive in the order sent, and one is lost if its messenger no longer holds it by then.
-- With no version, `tell` uses the juiciest that would work. With no `via`, `correct` uses the Clerk
-  if they're trusted. Otherwise the teller or messenger is the first suitable friend in the alphabet.
+- With no version, `tell` uses the juiciest that would work. The teller is the first friend in the
+  alphabet who believes it.
+- With no `via`, `correct` uses the Clerk if they're trusted. Otherwise it uses the first friend in the
+  alphabet who would get through if nobody paid another visit, or else the first who could set out.
 - A finished game, `quit` and the end of input exit with 0, unreadable input with 1, and a wrong
   argument with 2. Nothing is saved.

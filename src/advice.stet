@@ -95,8 +95,10 @@ fn tally(game: Game, who: Resident, version: Version) -> Text {
 }
 
 fn alternatives(game: Game, sent: Correction) -> Text {
-  messengers = post.messengers(game.town, game.record, sent.listener, sent.version)
-  if messengers.first() is some(messenger) { return "Try {messenger_name(messenger)}." }
+  if game.best_messenger(sent.listener, sent.version) is some(messenger) {
+    return "Try {messenger_name(messenger)}."
+  }
+
   friends = names(game.town.character(sent.listener).friends)
   "First get \"not {sent.version.geese}\" to one of {friends}."
 }

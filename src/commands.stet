@@ -66,7 +66,7 @@ fn parse_correct(words: [Str], game: Game) -> Visit {
   version = parse_version(geese)
   messenger: Messenger = match words[2..] {
     // If nobody can carry it, the game refuses the Clerk and says why.
-    [] => post.messengers(game.town, game.record, listener, version).first() else :clerk
+    [] => game.best_messenger(listener, version) else :clerk
     ["via", "clerk"] => :clerk
     ["via", friend] => :friend(parse_resident(friend))
     else => fail Mistake.bad_correct

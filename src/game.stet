@@ -1,7 +1,7 @@
 // The contest: whose turn it is, and what they may do with it. People and the computer both play
 // through `Game.visit` and `Game.end_turn`.
 import ./cascade
-import ./post { Correction, Delivery }
+import ./post { Correction, Delivery, Messenger, Outcome }
 import ./record { Conversation, Record, continues, is_all_from_trusted }
 import ./story { Belief, Version }
 import ./town { Resident, Town, population }
@@ -360,4 +360,21 @@ pub fn Game.at_next_noon(take self) -> Game {
   if @turn == :clerk { _ = @end_turn() }
   _ = @end_turn()
   self
+}
+
+// What would become of a correction if it were sent now and nobody paid another visit. It's none if
+// the correction can't be sent.
+pub fn Game.prospect(self, sent: Correction) -> Outcome? {
+  var trial = copy self
+  trial.visit(:correct(sent)) catch _ { return none }
+  _ = trial.end_turn()
+  trial.end_turn().deliveries[@on_the_road.size].outcome
+}
+
+// The first messenger who would get through, or failing that, the first who would set out.
+pub fn Game.best_messenger(self, listener: Resident, version: Version) -> Messenger? {
+  willing = post.messengers(@town, @record, listener, version)
+  willing.first_where(
+    messenger => @prospect(Correction { listener, version, messenger }) != :messenger_turned
+  ) else willing.first()
 }
