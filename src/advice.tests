@@ -26,6 +26,16 @@ test "the list of moves warns of a correction to the wrong version" {
     == ["  correct NAME 3 (misses)   Basil", "  correct NAME 4 (cures)    Basil"]
 }
 
+test "the list of moves allows for the night that a correction spends on the road" {
+  var game = small_game()
+  game.visit(:tell(:basil, :three_geese))
+  game.visit(:embellish(:agnes))
+
+  // Basil believes in three geese now, but will have four from Agnes by morning.
+  expect moves(game.at_next_noon()).lines()
+    == ["  correct NAME 3 (misses)   Basil", "  correct NAME 4 (cures)    Basil"]
+}
+
 test "the forecast follows the cascade to the vote" {
   var game = small_game()
   game.visit(:tell(:basil, :three_geese))
