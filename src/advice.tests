@@ -123,20 +123,23 @@ test "the forecast counts the corrections on the road, and comes true" (number: 
   }
 }
 
+// What the noon bulletin says of a correction, and how the list of moves should have labeled it.
+const effects: List<(Text, Text)> = [
+  ("recants", "cures"),
+  ("is forewarned", "forewarns"),
+  ("is unmoved", "misses"),
+  ("never hears", "gets lost"),
+]
+
 // The row of the list of moves that a visit belongs in, and the name that it puts there.
 fn listing(game: Game, visit: Visit) -> (Text, Text) {
   match visit {
     :tell(listener, version) => ("tell NAME {version.geese}", listener.title)
     :embellish(believer) => ("embellish NAME", believer.title)
     :correct(sent) => {
-      held = game.belief(sent.listener)
-      effect = if held == :believes(sent.version) {
-        "cures"
-      } else if held is :believes(_) {
-        "misses"
-      } else {
-        "forewarns"
-      }
+      report = noon_report(game, "correct {sent.listener.name} {sent.version.geese}")
+      (_, effect) = effects.first_where(((wording, _)) => report.contains(wording))
+        else panic("no label describes {report}")
 
       ("correct NAME {sent.version.geese} ({effect})", sent.listener.title)
     }
@@ -144,9 +147,12 @@ fn listing(game: Game, visit: Visit) -> (Text, Text) {
 }
 
 test "the list of moves has each legal visit in its row, and no others" (number: Int) {
-  for stage in random_campaign(number) {
-    var game = copy stage
+  var turn_starts = random_campaign(number)
+  for edit game in turn_starts {
     if not game.is_over() { _ = game.end_turn() }
+  }
+
+  for game in turn_starts + clerk_decisions(number) {
     var listed = Set<(Text, Text)>(), form = ""
     for line in moves(game).lines() {
       (start, some(rest)) = line.cut_text("   ") else continue
