@@ -109,8 +109,8 @@ pub fn moves(game: Game) -> Text {
     (form, who): (Text, Resident) = match visit {
       :tell(listener, version) => ("tell NAME {version.geese}", listener)
       :embellish(believer) => ("embellish NAME", believer)
-      :correct(sent) =>
-        ("correct NAME {sent.version.geese} ({prospect(game, sent)})", sent.listener)
+      :correct(Correction { listener, version, .. }) =>
+        ("correct NAME {version.geese} ({effect(game, listener, version)})", listener)
     }
 
     listeners_by_form.get_or_insert(form, []).push_unique(who)
@@ -123,11 +123,18 @@ pub fn moves(game: Game) -> Text {
   rows.sorted().join("\n")
 }
 
-// What a correction would do if it arrived now.
-fn prospect(game: Game, sent: Correction) -> Str {
-  match game.belief(sent.listener) {
-    :believes(version) => if version == sent.version { "cures" } else { "misses" }
-    :denies(_) | :unconvinced => "forewarns"
+// The list leaves out "via", so this is what the messenger whom the game picks would achieve.
+fn effect(game: Game, listener: Resident, version: Version) -> Str {
+  messenger = game.best_messenger(listener, version) else panic("a legal correction has one")
+  outcome = game.prospect(Correction { listener, version, messenger })
+    else panic("any willing messenger can carry a legal correction")
+
+  match outcome {
+    :recanted => "cures"
+    :forewarned => "forewarns"
+    :knew_already => "is old news"
+    :missed(_) => "misses"
+    :messenger_turned => "gets lost"
   }
 }
 

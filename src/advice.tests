@@ -124,7 +124,7 @@ test "the forecast counts the corrections on the road, and comes true" (number: 
 }
 
 // What the noon bulletin says of a correction, and how the list of moves should have labeled it.
-const effects: List<(Text, Text)> = [
+const labels: List<(Text, Text)> = [
   ("recants", "cures"),
   ("is forewarned", "forewarns"),
   ("is unmoved", "misses"),
@@ -138,10 +138,10 @@ fn listing(game: Game, visit: Visit) -> (Text, Text) {
     :embellish(believer) => ("embellish NAME", believer.title)
     :correct(sent) => {
       report = noon_report(game, "correct {sent.listener.name} {sent.version.geese}")
-      (_, effect) = effects.first_where(((wording, _)) => report.contains(wording))
+      (_, label) = labels.first_where(((wording, _)) => report.contains(wording))
         else panic("no label describes {report}")
 
-      ("correct NAME {sent.version.geese} ({effect})", sent.listener.title)
+      ("correct NAME {sent.version.geese} ({label})", sent.listener.title)
     }
   }
 }
