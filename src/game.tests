@@ -161,3 +161,21 @@ test "a campaign of random visits is offered every legal one, and passes an audi
 
   audit(game)
 }
+
+// The Gossip tells anyone who will listen, and the Clerk stays at home.
+fn unopposed_winner(town: Town) -> Role {
+  var game = Game.new(town)
+  while not game.is_over() {
+    while game.legal_visits().first_where(visit => visit is :tell(_, _)) is some(visit) {
+      game.visit(visit)
+    }
+
+    game.skip(1)
+  }
+
+  game.leader()
+}
+
+test "stubborn neighbors never leave the Gossip with no way to win" {
+  expect unopposed_winner(Town.numbered(each(193124, 23189, 114202))) == :gossip
+}
