@@ -2,13 +2,13 @@
 import ./cascade
 import ./commands
 import ./election
-import ./game { Game, Refusal, Role, majority }
+import ./game { Game, Refusal, Role }
 import ./narration { messenger_name }
 import ./opponent
 import ./post { Correction }
 import ./prose { names, series, wrap }
 import ./story { Version }
-import ./town { Resident }
+import ./town { Resident, majority }
 import ./town_map
 
 const rules = """

@@ -4,10 +4,9 @@ import ./cascade
 import ./post { Correction, Delivery, Messenger, Outcome }
 import ./record { Conversation, Record, continues, is_all_from_trusted }
 import ./story { Belief, Version }
-import ./town { Resident, Town, population }
+import ./town { Resident, Town, majority }
 
 pub const campaign_days = 7
-pub const majority = population / 2 + 1
 
 pub table Role | title: Str | visits_per_day: Size {
   gossip       | "Gossip"   | 2

@@ -179,3 +179,14 @@ fn unopposed_winner(town: Town) -> Role {
 test "stubborn neighbors never leave the Gossip with no way to win" {
   expect unopposed_winner(Town.numbered(each(193124, 23189, 114202))) == :gossip
 }
+
+test "an unopposed Gossip wins just where the story's reach is thirteen or more" (number: Int) {
+  var town = Town.numbered(number), rng = random.new(number)
+  expect unopposed_winner(town) == :gossip
+
+  // The town grows more stubborn, until the story is walled in.
+  for who in rng.sample(Resident.all, 25) {
+    town.character(who).need = 3
+    expect (unopposed_winner(town) == :gossip) == (town.story_reach() >= 13)
+  }
+}

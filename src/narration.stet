@@ -1,10 +1,10 @@
 // Tells what has just happened.
-import ./game { Game, News, Visit, campaign_days, majority }
+import ./game { Game, News, Visit, campaign_days }
 import ./post { Correction, Delivery, Messenger }
 import ./prose { bullet, heading, names, series, wrap }
 import ./record { Conversation, Speaker }
 import ./story { Version }
-import ./town { Resident, population }
+import ./town { Resident, majority, population }
 
 const evidence: [Str; 12] = [
   "She has never once eaten an omelet.",

@@ -32,6 +32,7 @@ pub table Resident | title: Str | trade: Str {
 
 pub const side = 5
 pub const population = side * side
+pub const majority = population / 2 + 1
 
 // These were tuned by playing the computer against itself, so that either role can win.
 const friendship_count = 46
@@ -77,6 +78,9 @@ pub fn resident_at(row: Int, column: Int) -> Resident {
 
 // The same number always gives the same town.
 pub fn Town.numbered(number: Int) -> Town {
+  // The story always has a way to reach enough voters.
+  claim result.story_reach() >= 13
+
   var rng = random.new(number), town = Town.of_strangers()
   town.draw_friendships(edit rng)
   town.draw_needs(edit rng)
@@ -143,4 +147,20 @@ fn Town.draw_needs(edit self, edit rng: Rng) {
 
   others = Resident.all.filter(who => not stubborn.has(who))
   for who in rng.sample(others, credulous_count) { @character(who).need = 1 }
+}
+
+// How many residents the story could win over, given time, every nudge and no corrections.
+pub fn Town.story_reach(self) -> Size {
+  var believers = Resident.all.filter(who => @character(who).reads_paper), next = 0
+  while next < believers.size {
+    for who in @character(believers[next]).friends {
+      listener = @character(who)
+      voices_with_nudge = listener.friends.count(friend => believers.has(friend)) + 1
+      if voices_with_nudge >= listener.need { believers.push_unique(who) }
+    }
+
+    next += 1
+  }
+
+  believers.size
 }

@@ -16,7 +16,7 @@ test "friends are listed once each, in the alphabet's order" (number: Int) {
   }
 }
 
-test "the story could reach everyone" (number: Int) {
+test "nobody is cut off, or needs more friends than they have" (number: Int) {
   town = Town.numbered(number)
   expect town.is_connected()
   expect town.characters.all(character => character.need <= character.friends.size)
