@@ -20,6 +20,8 @@
 
 ## Other rules
 - Everyone starts out unconvinced, which needs no source, except three who read the Bugle.
+- A town is drawn again if stubborn residents would keep the story from ever reaching a majority. A
+  few may still be out of its reach.
 - Friendship is mutual, and both sides see everything, including the corrections on the road.
 - A day runs: the Gossip's visits, yesterday's corrections, the Clerk's visits, the night. The last
   day's corrections arrive before the vote, and the Gossip can't answer them.

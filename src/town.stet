@@ -81,7 +81,15 @@ pub fn Town.numbered(number: Int) -> Town {
   // The story always has a way to reach enough voters.
   claim result.story_reach() >= 13
 
-  var rng = random.new(number), town = Town.of_strangers()
+  var rng = random.new(number)
+  loop {
+    town = Town.draw(edit rng)
+    if town.story_reach() >= majority { return town }
+  }
+}
+
+fn Town.draw(edit rng: Rng) -> Town {
+  var town = Town.of_strangers()
   town.draw_friendships(edit rng)
   town.draw_needs(edit rng)
   for place, who in rng.sample(Resident.all, reader_count + clerk_truster_count) {
