@@ -8,6 +8,7 @@ expect read("  TELL   Agnes ") == :visit(:tell(:agnes, :three_geese))
 expect read("t y 12") == :visit(:tell(:yusuf, :dozen_geese))
 expect read("c a 3 via c") is :visit(:correct(sent)) and sent.messenger == :friend(:clara)
 expect read("c a 3 via clerk") is :visit(:correct(sent)) and sent.messenger == :clerk
+expect read("c a 3 via the Clerk") == read("c a 3 via clerk")
 expect read("") fails :unknown_command
 expect read("end it all") fails :unknown_command
 expect read("tell zelda") fails :unknown_resident
