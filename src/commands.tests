@@ -1,5 +1,6 @@
 import random
 import ./fixtures { lane }
+import ./narration
 import ./town { Town }
 
 fn read(line: Str) -> Command { parse(line, Game.new(Town.of_strangers())) }
@@ -83,4 +84,10 @@ test "every legal visit can be typed" (number: Int) {
     for visit in visits { expect parse(spell(visit), game) == :visit(visit) }
     if rng.choice(visits) is some(visit) { game.visit(visit) } else { _ = game.end_turn() }
   }
+}
+
+test "a messenger can be typed just as the game prints them" {
+  messenger = each([Messenger.clerk] + Resident.all.map(who => Messenger.friend(who)))
+  expect read("correct agnes 3 via {narration.messenger_name(messenger)}")
+    == :visit(:correct(Correction { listener: :agnes, version: :three_geese, messenger }))
 }
