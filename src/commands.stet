@@ -67,7 +67,7 @@ fn parse_correct(words: [Str], game: Game) -> Visit {
   messenger: Messenger = match words[2..] {
     // If nobody can carry it, the game refuses the Clerk and says why.
     [] => game.best_messenger(listener, version) else :clerk
-    ["via", "clerk"] => :clerk
+    ["via", "clerk"] | ["via", "the", "clerk"] => :clerk
     ["via", friend] => :friend(parse_resident(friend))
     else => fail Mistake.bad_correct
   }
