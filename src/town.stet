@@ -106,6 +106,12 @@ fn Town.draw_friendships(edit self, edit rng: Rng) {
   for (a, b) in pairs { @befriend(a, b) }
 
   rng.shuffle(edit pairs)
+  @thin_out(pairs)
+  for edit character in @characters { character.friends.sort_by(friend => Int(friend)) }
+}
+
+// The pairs are all of the town's friendships, in the order to try ending them.
+fn Town.thin_out(edit self, pairs: [(Resident, Resident)]) {
   var remaining = pairs.size
   for (a, b) in pairs {
     if remaining <= friendship_count { break }
@@ -113,8 +119,6 @@ fn Town.draw_friendships(edit self, edit rng: Rng) {
     @estrange(a, b)
     if @is_connected() { remaining -= 1 } else { @befriend(a, b) }
   }
-
-  for edit character in @characters { character.friends.sort_by(friend => Int(friend)) }
 }
 
 // Each block of four houses gets only one diagonal, so that no lines cross on the map.

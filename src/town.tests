@@ -22,6 +22,24 @@ test "nobody is cut off, or needs more friends than they have" (number: Int) {
   expect town.characters.all(character => character.need <= character.friends.size)
 }
 
+test "thinning out spares the only friendship between two halves of town" {
+  var pairs: List<(Resident, Resident)> = [(:agnes, :yusuf)], town = Town.of_strangers()
+  for half in Resident.all.chunks(13) {
+    for at, a in half { pairs += half[..at].map(b => (a, b)) }
+  }
+
+  for (a, b) in pairs { town.befriend(a, b) }
+  town.thin_out(pairs)
+  expect town.are_friends(:agnes, :yusuf) and town.is_connected()
+
+  // Any other is only spared because someone is down to three friends.
+  for (a, b) in pairs[1..] {
+    if town.are_friends(a, b) {
+      expect [a, b].any(who => town.character(who).friends.size == 3)
+    }
+  }
+}
+
 test "every town has the same mix of people" (number: Int) {
   characters = Town.numbered(number).characters
   expect characters.count(character => character.reads_paper) == 3
