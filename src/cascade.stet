@@ -69,6 +69,13 @@ pub spec fn wakes_with(town: Town, dusk: Record, who: Resident, belief: Belief) 
   }
 }
 
+pub spec fn adds_only_hearsay(dusk: Record, dawn: Record) -> Bool {
+  every at in dusk.conversations.size..dawn.conversations.size {
+    dawn.conversations[at].speaker is :friend(_, _)
+      and dawn.conversations[at].belief is :believes(_)
+  }
+}
+
 fn catches(town: Town, record: Record, who: Resident, version: Version) -> Bool {
   claim result == would_catch(town, record, who, version)
 
@@ -105,6 +112,10 @@ pub fn telling(
 fn night_talk(town: Town, record: Record, who: Resident, day: Int) -> Conversation? {
   claim wakes_with(town, record, who, result?.belief else record.belief(who))
   claim if result is some(talk) {
+    talk.speaker is :friend(_, _) and talk.belief is :believes(_)
+  }
+
+  claim if result is some(talk) {
     talk.day == day and talk.hour == :night and is_from_trusted(town, talk)
   }
 
@@ -120,6 +131,7 @@ fn night_talk(town: Town, record: Record, who: Resident, day: Int) -> Conversati
 pub fn spread_overnight(town: Town, edit record: Record, day: Int) {
   claim every who: Resident { wakes_with(town, old record, who, record.belief(who)) }
   claim continues(old record, record, day, :night)
+  claim adds_only_hearsay(old record, record)
   claim if is_all_from_trusted(town, old record) { is_all_from_trusted(town, record) }
 
   // Whatever someone wakes up believing, they or a friend believed at dusk.

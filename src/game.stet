@@ -115,6 +115,9 @@ pub fn Game.new(take town: Town) -> Game {
   claim result.town == town and result.day == 1 and result.turn == :gossip
   claim result.newest == :three_geese and result.on_the_road.is_empty() and result.diary.is_empty()
   claim every who: Resident { result.belief(who) == first_belief(town, who) }
+  claim every talk in result.record.conversations {
+    talk.speaker == :paper and talk.day == 1 and talk.hour == :morning
+  }
 
   var record = Record.new()
   for done, listener in Resident.all {
@@ -327,6 +330,12 @@ pub fn Game.end_turn(edit self) -> News {
 
   claim if old @turn == :clerk {
     every who: Resident { cascade.wakes_with(@town, old @record, who, @belief(who)) }
+  }
+
+  // The record credits those who really did the telling: messengers at noon, and friends at night.
+  claim match old @turn {
+    :gossip => post.adds_only_corrections(old @record, @record, old @on_the_road)
+    :clerk => cascade.adds_only_hearsay(old @record, @record)
   }
 
   // The news is all that happened, and nothing else.

@@ -116,6 +116,24 @@ pub spec fn are_true_deliveries(
   }
 }
 
+// The conversation is this correction, heard from its own messenger.
+spec fn conveys(talk: Conversation, sent: Correction) -> Bool {
+  talk.listener == sent.listener and talk.belief == :denies(sent.version) and match sent.messenger {
+    :clerk => talk.speaker == :clerk
+    :friend(carrier) => talk.speaker is :friend(teller, _) and teller == carrier
+  }
+}
+
+pub spec fn adds_only_corrections(
+  before: Record,
+  after: Record,
+  corrections: [Correction],
+) -> Bool {
+  every at in before.conversations.size..after.conversations.size {
+    any sent in corrections { conveys(after.conversations[at], sent) }
+  }
+}
+
 // A correction is judged on arrival, since its listener and messenger may have changed their minds.
 fn deliver(town: Town, edit record: Record, correction: Correction, day: Int) -> Outcome {
   proved require is_trusted(town, correction.listener, correction.messenger)
@@ -138,10 +156,11 @@ fn deliver(town: Town, edit record: Record, correction: Correction, day: Int) ->
 
   // The record names the messenger as the one who told them.
   claim if result is :recanted | :forewarned {
-    record.conversations.last() is some(talk) and match correction.messenger {
-      :clerk => talk.speaker == :clerk
-      :friend(carrier) => talk.speaker is :friend(teller, _) and teller == carrier
-    }
+    record.conversations.last() is some(talk)
+      and conveys(talk, correction)
+      and record.conversations == (old record).conversations + [talk]
+  } else {
+    identical(record, old record)
   }
 
   Correction { listener, version, messenger } = correction
@@ -183,6 +202,7 @@ pub fn deliver_all(
 
   claim are_true_deliveries(result, old record, corrections)
   claim are_cured_by_clerk(old record, record, corrections)
+  claim adds_only_corrections(old record, record, corrections)
 
   // A believer keeps their version unless a correction for them names that very version.
   claim every who: Resident {
