@@ -50,6 +50,15 @@ pub type Game {
     spent(@diary, day, :gossip) <= 2 and spent(@diary, day, :clerk) <= 3
   }
 
+  // Nobody gets their visits back, by tearing them out of the diary or by returning to a past turn.
+  claim every method {
+    (old @diary).size <= @diary.size and @diary[..(old @diary).size] == old @diary
+  }
+
+  claim every method {
+    0 <= turn_number(@day, @turn) - turn_number(old @day, old @turn) <= 1
+  }
+
   // Within a turn, each conversation or correction is paid for by a visit in today's diary.
   claim every method {
     if @day == old @day and @turn == old @turn {
@@ -101,6 +110,10 @@ pub type Game {
 
 spec fn spent(diary: [DiaryEntry], day: Int, role: Role) -> Int {
   diary.count(entry => entry.day == day and entry.role == role)
+}
+
+spec fn turn_number(day: Int, turn: Role) -> Int {
+  if turn == :gossip { 2 * day - 1 } else { 2 * day }
 }
 
 spec fn is_invented(belief: Belief, newest: Version) -> Bool {
