@@ -220,6 +220,7 @@ pub fn deliver_all(
 
   var deliveries = List<Delivery>()
   for done, correction in corrections {
+    // The beliefs and the news are right for the corrections that have arrived so far.
     invariant every who: Resident {
       record.belief(who) == belief_after(old record, corrections[..done], who)
     }
