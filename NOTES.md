@@ -44,8 +44,8 @@
 - Corrections arrive in the order sent, and one is lost if its messenger no longer holds it by then.
 - With no version, `tell` uses the juiciest that would work. The teller is the first friend in the
   alphabet who believes it.
-- With no `via`, `correct` uses the Clerk if they're trusted. Otherwise it uses the first friend in the
-  alphabet who would get through if nobody paid another visit, or else the first who could set out.
+- With no `via`, `correct` uses the Clerk if they're trusted. Otherwise it uses the first friend in
+  the alphabet who would get through if nobody paid another visit, or else the first who's willing.
 - `hint` gives the hard level's choice, whatever level the opponent plays at.
 - A finished game, `quit` and the end of input exit with 0, unreadable input with 1, a wrong
   argument with 2, lost output with 101 and a closed pipe with 141. Nothing is saved.
