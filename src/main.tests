@@ -86,6 +86,74 @@ test "asking for advice costs nothing" with scenarios {
   })
 }
 
+// Plays the Clerk in town 8, sends "not 3" to Lloyd, Olive and Agnes on day 1, and types these
+// lines from day 2 on. Returns what's printed between the last two prompts.
+fn reply_in_town_8(lines: Str) -> Text {
+  input = "correct lloyd 3\ncorrect olive 3\ncorrect agnes 3\n{lines}"
+  ran = run_command("clerk --town 8", input: input)
+  expect ran.exit_code == 0 and ran.stderr == ""
+  replies = ran.stdout.split_text("What now, Clerk?\n").list()
+  replies[replies.size - 2].cut_text("\n\nDay ").0
+}
+
+test "the bulletin tells a forewarning from a correction that pushes out another" with scenarios {
+  with_tool(() => {
+    expect reply_in_town_8("").contains(`Lloyd hears "not 3" from the Clerk, and is forewarned.`)
+
+    day_3 = reply_in_town_8("correct lloyd 4\nend\n")
+    expect day_3.contains(`Lloyd hears "not 4" from the Clerk, and forgets "not 3".`)
+    expect day_3.contains("Believers: 11 ")
+    expect day_3.contains(
+      "  Kitty:2  ------ Lloyd:2* ------ Mabel:2* ------ Nigel:3         Olive:1*\n"
+        + "  3 GEESE     .-' (not 4) "
+    )
+  })
+}
+
+test "moves lists the corrections that replace another apart from forewarnings" with scenarios {
+  with_tool(() => {
+    expect reply_in_town_8("moves\n").lines() == [
+      "  correct NAME 3 (cures)            Basil, Felix, Kitty and Wilma",
+      "  correct NAME 3 (forewarns)        Digby, Edith, Henry, Mabel, Percy and",
+      "                                    Quinn",
+      "  correct NAME 3 (misses)           Jonah and Olive",
+      "  correct NAME 4 (cures)            Jonah and Olive",
+      "  correct NAME 4 (forewarns)        Digby, Edith, Henry and Mabel",
+      "  correct NAME 4 (misses)           Felix and Wilma",
+      "  correct NAME 4 (replaces not 3)   Agnes and Lloyd",
+    ]
+  })
+}
+
+test "a correction replaces one that arrives earlier the same noon" with scenarios {
+  with_tool(() => {
+    listed = reply_in_town_8("correct felix 3\nmoves\n")
+    expect listed.lines().has("  correct NAME 4 (replaces not 3)   Agnes, Felix and Lloyd")
+    expect listed.lines().has("  correct NAME 4 (misses)           Wilma")
+  })
+}
+
+test "a correction doesn't replace one that's lost in the night" with scenarios {
+  with_tool(() => {
+    listed = reply_in_town_8("correct lloyd 4\nend\nmoves\n")
+    expect listed.lines().has("  correct NAME 3 (cures)            Basil, Felix and Lloyd")
+    expect listed.lines().has("  correct NAME 4 (replaces not 3)   Agnes")
+    expect not listed.contains("replaces not 4")
+  })
+}
+
+test "both roles are told what pushes a correction out, at the start and by help" with scenarios {
+  seat = each("gossip", "clerk")
+  with_tool(() => {
+    output = played(seat, "help\n")
+    rule = "People hold one thing at a time, so a new correction or a new version pushes out "
+      + "the old correction."
+    expect output.count(rule) == 2
+    expect output.count(`"not 3" won't cure a believer in 4`) == 2
+    expect not output.contains("does nothing")
+  })
+}
+
 // What to type, and all that the program should then print. It's worked out on a game of its own,
 // which only ever hears of the legal visits.
 type Script { game: Game, rng: Rng, input: Text = "", output: Text = "" }
