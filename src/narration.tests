@@ -101,6 +101,32 @@ test "a noon's bulletin has each correction, in the order sent" (number: Int) {
   }
 }
 
+// Follows each listener through the noon, without looking at the outcomes that the game gives.
+test "a bulletin says who is forewarned or forgets a correction, just when they do" (number: Int) {
+  for morning in random_campaign(number) {
+    if morning.turn != :gossip { continue }
+    var noon = copy morning, beliefs = Resident.all.map(who => morning.belief(who))
+    items = end_turn(edit noon).split_text(" - ").list()
+    for at, sent in morning.on_the_road {
+      is_lost = sent.messenger is :friend(who) and beliefs[Int(who)] != :denies(sent.version)
+      was = beliefs[Int(sent.listener)]
+      is_unmoved = was is :believes(version) and version != sent.version
+      if not is_lost and not is_unmoved { beliefs[Int(sent.listener)] = :denies(sent.version) }
+      has_changed = beliefs[Int(sent.listener)] != was
+
+      item = items[at + 1]
+      expect item.contains("forewarned") == (has_changed and was == :unconvinced)
+      if has_changed and was is :denies(forgotten) {
+        expect item.ends_with(", and forgets \"not {forgotten.geese}\".")
+      } else {
+        expect not item.contains("forgets")
+      }
+    }
+
+    expect beliefs == Resident.all.map(who => noon.belief(who))
+  }
+}
+
 test "each embellishment announces its own version" {
   var town = lane([:agnes], 1)
   town.character(:agnes).reads_paper = true

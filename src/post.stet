@@ -88,7 +88,7 @@ pub spec fn belief_after(before: Record, corrections: [Correction], who: Residen
 spec fn is_true_outcome(outcome: Outcome, named: Version, is_heard: Bool, held: Belief) -> Bool {
   match outcome {
     :recanted => is_heard and held == :believes(named)
-    :forewarned => is_heard and held is not :believes(_) and held != :denies(named)
+    :forewarned => is_heard and held == :unconvinced
     :knew_already => is_heard and held == :denies(named)
     :missed(believed) => is_heard and held == :believes(believed) and believed != named
     :messenger_turned => not is_heard
