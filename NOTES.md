@@ -25,6 +25,8 @@
    trusts its messenger.
 6. The story spreads overnight to those with enough trusted friends who believe it, and nobody else.
 7. A mistyped or refused command costs me nothing.
+8. The game never calls it a forewarning when the listener loses a correction, and never says that
+   they lose one that they didn't hold.
 
 ## Other rules
 - Everyone starts out unconvinced, which needs no source, except three who read the Bugle.
@@ -37,8 +39,11 @@
 - Nobody trades a version for a duller one, or believes the version whose correction they hold.
 - One belief at a time goes for corrections too. A new correction or a new version displaces the old
   correction, and its holder can then fall for the old version again.
-- A correction can forewarn someone who doesn't believe the story, but can't name a version that
-  hasn't been invented. It may be sent to a believer in another version, in case they change.
+- A correction "forewarns" only a listener who holds nothing. It "replaces" another when it gets
+  through to someone who holds a different version's correction as it arrives. That includes one
+  from earlier the same noon, but not one that they've lost by then.
+- A correction can't name a version that hasn't been invented. It may be sent to a believer in
+  another version, in case they change.
 - Several corrections can be on the road to one listener, but only one for each version.
 - Someone whose mind is changed in the night still passes on, that night, what they believed at dusk.
 - Corrections arrive in the order sent, and one is lost if its messenger no longer holds it by then.

@@ -16,7 +16,9 @@ const rules = """
   A friend who holds its correction cancels out one who believes it. Anyone who
   already believes in the geese needs only one friend to sell them more geese.
   Corrections never spread by themselves. They arrive at noon the next day, and
-  answer only the version they name: "not 3" does nothing about 4 geese.
+  answer only the version they name: "not 3" won't cure a believer in 4.
+  People hold one thing at a time, so a new correction or a new version pushes
+  out the old correction.
   """
 
 fn briefing(role: Role) -> Text {
@@ -124,7 +126,7 @@ pub fn moves(game: Game) -> Text {
 }
 
 // The list leaves out "via", so this is what the messenger whom the game picks would achieve.
-fn effect(game: Game, listener: Resident, version: Version) -> Str {
+fn effect(game: Game, listener: Resident, version: Version) -> Text {
   messenger = game.best_messenger(listener, version) else panic("a legal correction has one")
   outcome = game.prospect(Correction { listener, version, messenger })
     else panic("any willing messenger can carry a legal correction")
@@ -132,6 +134,7 @@ fn effect(game: Game, listener: Resident, version: Version) -> Str {
   match outcome {
     :recanted => "cures"
     :forewarned => "forewarns"
+    :replaced(forgotten) => "replaces not {forgotten.geese}"
     :knew_already => "is old news"
     :missed(_) => "misses"
     :messenger_turned => "gets lost"

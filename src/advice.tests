@@ -127,6 +127,10 @@ test "the forecast counts the corrections on the road, and comes true" (number: 
 const labels: List<(Text, Text)> = [
   ("recants", "cures"),
   ("is forewarned", "forewarns"),
+  (`forgets "not 3"`, "replaces not 3"),
+  (`forgets "not 4"`, "replaces not 4"),
+  (`forgets "not 5"`, "replaces not 5"),
+  (`forgets "not 12"`, "replaces not 12"),
   ("is unmoved", "misses"),
   ("never hears", "gets lost"),
 ]
@@ -153,9 +157,11 @@ test "the list of moves has each legal visit in its row, and no others" (number:
   }
 
   for game in turn_starts + clerk_decisions(number) {
-    var listed = Set<(Text, Text)>(), form = ""
+    var listed = Set<(Text, Text)>(), name_columns = Set<Int>(), form = ""
     for line in moves(game).lines() {
+      expect line.size < 80
       (start, some(rest)) = line.cut_text("   ") else continue
+      name_columns.add(line.size - rest.trim_start().size)
       if not start.is_empty() { form = start.trim() }
       for word in rest.replace(",", "").words() {
         if word != "and" { listed.add((form, word)) }
@@ -163,6 +169,7 @@ test "the list of moves has each legal visit in its row, and no others" (number:
     }
 
     expect listed == Set.of(game.legal_visits().map(visit => listing(game, visit)))
+    expect name_columns.size <= 1
   }
 }
 

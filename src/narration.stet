@@ -114,6 +114,7 @@ fn arrival(delivery: Delivery) -> Text {
   match delivery.outcome {
     :recanted => "{hears} and recants. \"{second_thoughts[Int(listener) % second_thoughts.size]}\""
     :forewarned => "{hears}, and is forewarned."
+    :replaced(forgotten) => "{hears}, and forgets \"not {forgotten.geese}\"."
     :knew_already => "{hears}, but knew that already."
     :missed(believed) => "{hears}, and is unmoved. \"Of course not. She's {believed.geese} geese.\""
     :messenger_turned =>

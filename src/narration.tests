@@ -38,11 +38,12 @@ fn basil_arrives(outcome: Outcome) -> Text {
 }
 
 test basil_arrives {
-  :recanted             => `Agnes hears "not 4" from Basil and recants. "I had already told my mother."`
-  :forewarned           => `Agnes hears "not 4" from Basil, and is forewarned.`
-  :knew_already         => `Agnes hears "not 4" from Basil, but knew that already.`
-  :missed(:dozen_geese) => `Agnes hears "not 4" from Basil, and is unmoved. "Of course not. She's 12 geese."`
-  :messenger_turned     => `Agnes never hears "not 4": Basil had a change of mind on the way.`
+  :recanted              => `Agnes hears "not 4" from Basil and recants. "I had already told my mother."`
+  :forewarned            => `Agnes hears "not 4" from Basil, and is forewarned.`
+  :replaced(:five_geese) => `Agnes hears "not 4" from Basil, and forgets "not 5".`
+  :knew_already          => `Agnes hears "not 4" from Basil, but knew that already.`
+  :missed(:dozen_geese)  => `Agnes hears "not 4" from Basil, and is unmoved. "Of course not. She's 12 geese."`
+  :messenger_turned      => `Agnes never hears "not 4": Basil had a change of mind on the way.`
 }
 
 test "a correction is reported as lost when the Gossip turns its messenger" {

@@ -9,6 +9,7 @@ pub data Correction { listener: Resident, version: Version, messenger: Messenger
 pub type Outcome =
   | recanted
   | forewarned
+  | replaced(forgotten: Version)
   | knew_already
   | missed(believed: Version)
   | messenger_turned
@@ -50,8 +51,8 @@ pub fn messengers(
 fn reception(belief: Belief, named: Version) -> Outcome {
   match belief {
     :believes(version) => if version == named { :recanted } else { :missed(version) }
-    :denies(version) if version == named => :knew_already
-    :denies(_) | :unconvinced => :forewarned
+    :denies(version) => if version == named { :knew_already } else { :replaced(version) }
+    :unconvinced => :forewarned
   }
 }
 
@@ -89,6 +90,7 @@ spec fn is_true_outcome(outcome: Outcome, named: Version, is_heard: Bool, held: 
   match outcome {
     :recanted => is_heard and held == :believes(named)
     :forewarned => is_heard and held == :unconvinced
+    :replaced(forgotten) => is_heard and held == :denies(forgotten) and forgotten != named
     :knew_already => is_heard and held == :denies(named)
     :missed(believed) => is_heard and held == :believes(believed) and believed != named
     :messenger_turned => not is_heard
@@ -155,7 +157,7 @@ fn deliver(town: Town, edit record: Record, correction: Correction, day: Int) ->
   )
 
   // The record names the messenger as the one who told them.
-  claim if result is :recanted | :forewarned {
+  claim if result is :recanted | :forewarned | :replaced(_) {
     record.conversations.last() is some(talk)
       and conveys(talk, correction)
       and record.conversations == (old record).conversations + [talk]
@@ -166,7 +168,7 @@ fn deliver(town: Town, edit record: Record, correction: Correction, day: Int) ->
   Correction { listener, version, messenger } = correction
   speaker = willing_speaker(record, messenger, version) else return :messenger_turned
   outcome = reception(record.belief(listener), version)
-  if outcome is :recanted | :forewarned {
+  if outcome is :recanted | :forewarned | :replaced(_) {
     record.add(Conversation { day, hour: :noon, speaker, listener, belief: :denies(version) })
   }
 

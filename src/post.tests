@@ -10,7 +10,7 @@ fn basil_calls(agnes: Belief, basil: Belief) -> (Outcome, Belief) {
 
 expect basil_calls(geese, no_geese) == (:recanted, no_geese)
 expect basil_calls(:unconvinced, no_geese) == (:forewarned, no_geese)
-expect basil_calls(:denies(:four_geese), no_geese) == (:forewarned, no_geese)
+expect basil_calls(:denies(:four_geese), no_geese) == (:replaced(:four_geese), no_geese)
 expect basil_calls(no_geese, no_geese) == (:knew_already, no_geese)
 expect basil_calls(more_geese, no_geese) == (:missed(:four_geese), more_geese)
 expect basil_calls(geese, more_geese) == (:messenger_turned, geese)
