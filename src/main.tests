@@ -154,6 +154,17 @@ test "both roles are told what pushes a correction out, at the start and by help
   })
 }
 
+test "the result counts the votes for the mayor, and those against her" with scenarios {
+  (number, ending) = each(
+    (7, "Votes for the mayor: 12. Votes against her: 13.\n\nTHE GOSSIP WINS."),
+    (1, "Votes for the mayor: 13. Votes against her: 12.\n\nTHE CLERK WINS."),
+  )
+
+  with_tool(() => {
+    expect run_command("watch --town {number}").stdout.contains(ending)
+  })
+}
+
 // What to type, and all that the program should then print. It's worked out on a game of its own,
 // which only ever hears of the legal visits.
 type Script { game: Game, rng: Rng, input: Text = "", output: Text = "" }
