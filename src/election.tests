@@ -28,7 +28,7 @@ test "the report follows each belief back to the Bugle, the Gossip or the Clerk"
     "  Edith has been persuaded by nobody",
   ]
 
-  expect lines.has("Votes for the mayor: 22. Votes against the geese: 3.")
+  expect lines.has("Votes for the mayor: 22. Votes against her: 3.")
   expect lines.any(line => line.starts_with("THE CLERK WINS"))
 }
 
@@ -90,9 +90,7 @@ fn check_report(game: Game) {
     if belief is :believes(_) { against += holders.size }
   }
 
-  expected.push(
-    "THE RESULT Votes for the mayor: {25 - against}. Votes against the geese: {against}."
-  )
+  expected.push("THE RESULT Votes for the mayor: {25 - against}. Votes against her: {against}.")
   expected.push(if against >= 13 { "THE GOSSIP" } else { "THE CLERK" })
   expect unwrapped(report(game).replace("=", "")).cut_text(" WINS.").0 == expected.join(" ")
 }

@@ -26,7 +26,7 @@ grep -q 'THE CLERK WINS' out
 
 # Hints aren't perfect play. In town 1, the Clerk who follows them loses by one vote.
 follow_hints clerk 1
-grep -q 'Votes against the geese: 13\.' out
+grep -q 'Votes against her: 13\.' out
 
 # A town's number is enough to repeat a game.
 "$PROGRAM" watch > first
