@@ -60,5 +60,5 @@ fn verdict(game: Game) -> Text {
       """
   }
 
-  "Votes for the mayor: {population - against}. Votes against the geese: {against}.\n\n{wrap(ending)}"
+  "Votes for the mayor: {population - against}. Votes against her: {against}.\n\n{wrap(ending)}"
 }
