@@ -1,19 +1,7 @@
 # Notes
 
 ## Open questions
-- SPEC.md says that people believe whatever enough trusted friends believe, and also that a
-  correction must be carried. Does a correction spread once enough friends hold it? Here it never
-  does. Each friend who holds it only cancels out one friend who believes that version. If it
-  did spread, the Gossip would win about 27% of towns at the normal level, and not 55%.
-- How strictly does a correction "answer only the version it names"? Here it never takes another
-  version from a believer, but it changes what its listener may catch later. "Not 4" displaces
-  "not 3", so it can let three geese back in. And someone cured of three geese is harder to sell
-  four to than they were as a believer. The alternative is that people remember every correction,
-  and need as many friends for each version.
-- SPEC.md doesn't say who wins. Here everyone who believes any version votes against the mayor,
-  everyone else votes for her, and the majority decides.
-- Must the opponent "simulate the cascades" at every level? Here `easy` stops at the next noon, so
-  as the Gossip it never looks at a night. The alternative is to have it look one day further.
+None.
 
 ## Rules that must always hold
 1. Each resident holds exactly one belief at a time: the last one they were talked into.
@@ -39,6 +27,7 @@
 - Nobody trades a version for a duller one, or believes the version whose correction they hold.
 - One belief at a time goes for corrections too. A new correction or a new version displaces the old
   correction, and its holder can then fall for the old version again.
+- Someone who has been cured needs their full number of friends to catch another version.
 - A correction "forewarns" only a listener who holds nothing. It "replaces" another when it gets
   through to someone who holds a different version's correction as it arrives. That includes one
   from earlier the same noon, but not one that they've lost by then.
@@ -51,6 +40,9 @@
   alphabet who believes it.
 - With no `via`, `correct` uses the Clerk if they're trusted. Otherwise it uses the first friend in
   the alphabet who would get through if nobody paid another visit, or else the first who's willing.
+- Thirteen believers, in any mix of versions, unseat the mayor.
+- `easy` looks no further than the next noon, so as the Gossip it never looks at a night. That's its
+  handicap.
 - `hint` gives the hard level's choice, whatever level the opponent plays at.
 - A finished game, `quit` and the end of input exit with 0, unreadable input with 1, a wrong
   argument with 2, lost output with 101 and a closed pipe with 141. Nothing is saved.
