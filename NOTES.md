@@ -15,6 +15,10 @@ None.
 7. A mistyped or refused command costs me nothing.
 8. The game never calls it a forewarning when the listener loses a correction, and never says that
    they lose one that they didn't hold.
+9. Nothing that I rehearse reaches the real game unless I keep it. It goes just as if I'd typed only
+   my real and kept steps.
+10. A rehearsal never lies. If both sides really took its steps, the town would be just as it shows.
+11. `back` restores exactly what was there before the step, and never takes back anything real.
 
 ## Other rules
 - Everyone starts out unconvinced, which needs no source, except three who read the Bugle.
@@ -44,5 +48,13 @@ None.
 - `easy` looks no further than the next noon, so as the Gossip it never looks at a night. That's its
   handicap.
 - `hint` gives the hard level's choice, whatever level the opponent plays at.
+- `try` by itself prints nothing but the marked prompt.
+- The step in `try STEP` gets its default version or messenger, and any refusal, from the real game,
+  even during a rehearsal. If it's mistyped, refused or not a step, any old rehearsal carries on.
+- A rehearsed step prints its usual words and bulletins, with no map or day heading.
+- Once a rehearsal's votes are in, steps, `moves` and `hint` say so, and `help` is for my real role.
+  A mistyped line still gets its usual explanation.
+- `keep` says that only this turn's steps are kept just when it discards some. A step that was taken
+  back doesn't count, and with no steps left `keep` does what `drop` does.
 - A finished game, `quit` and the end of input exit with 0, unreadable input with 1, a wrong
   argument with 2, lost output with 101 and a closed pipe with 141. Nothing is saved.
