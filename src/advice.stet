@@ -1,6 +1,6 @@
 // What the player is told about their choices. None of it changes the game.
 import ./cascade
-import ./commands
+import ./commands { Query }
 import ./election
 import ./game { Game, Refusal, Role }
 import ./narration { messenger_name }
@@ -47,6 +47,17 @@ const free_commands = """
     end                 end your turn early
     map, help, quit
   """
+
+pub fn answer(game: Game, query: Query) -> Text {
+  match query {
+    :map => situation(game)
+    :moves => moves(game)
+    :forecast => forecast(copy game)
+    :who(resident) => profile(game, resident)
+    :hint => hint(game)
+    :help => help(game.turn)
+  }
+}
 
 pub fn help(role: Role) -> Text {
   "{rules}\n\n{briefing(role)}\n{free_commands}\n\n{town_map.legend}"

@@ -5,7 +5,8 @@ import ./post { Correction, Messenger }
 import ./story { Version }
 import ./town { Resident }
 
-pub type Command = visit(Visit) | end | map | moves | forecast | who(Resident) | hint | help | quit
+pub type Query = map | moves | forecast | who(Resident) | hint | help
+pub type Command = visit(Visit) | end | query(Query) | quit
 
 pub table Mistake  | message: Str {
   unknown_command  | "That isn't a command. Type help to see them."
@@ -26,13 +27,13 @@ pub fn parse(line: Str, game: Game) -> Command {
     ["embellish" | "em", ..] => fail Mistake.bad_embellish
     ["correct" | "c", ..] => :visit(parse_correct(words[1..], game))
     ["end"] => :end
-    ["map"] => :map
-    ["moves"] => :moves
-    ["forecast"] => :forecast
-    ["who", name] => :who(parse_resident(name))
+    ["map"] => :query(:map)
+    ["moves"] => :query(:moves)
+    ["forecast"] => :query(:forecast)
+    ["who", name] => :query(:who(parse_resident(name)))
     ["who", ..] => fail Mistake.bad_who
-    ["hint"] => :hint
-    ["help" | "?"] => :help
+    ["hint"] => :query(:hint)
+    ["help" | "?"] => :query(:help)
     ["quit"] => :quit
     else => fail Mistake.unknown_command
   }

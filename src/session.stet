@@ -1,7 +1,7 @@
 // Runs a game at the terminal.
 import io
 import ./advice
-import ./commands
+import ./commands { Command }
 import ./election
 import ./game { Game, Role, Visit }
 import ./narration
@@ -51,25 +51,18 @@ pub fn play(take game: Game, seat: Seat, level: Level, edit input: io.Reader) {
 fn player_turn(edit game: Game, edit input: io.Reader) {
   Console.print(advice.situation(game))
   while game.visits_left() > 0 {
-    visits = game.visits_left().with_noun("visit", "visits")
-    line = ask(edit input, "Day {game.day}, {visits} left. What now, {game.turn.title}?")
-    command = commands.parse(line, game) catch mistake {
-      Console.print(mistake.message)
-      continue
-    }
-
-    Console.print(match command {
+    Console.print(match ask_command(edit input, prompt(game), game) {
       :visit(visit) => attempt(edit game, visit)
-      :map => advice.situation(game)
-      :moves => advice.moves(game)
-      :forecast => advice.forecast(copy game)
-      :who(resident) => advice.profile(game, resident)
-      :hint => advice.hint(game)
-      :help => advice.help(game.turn)
+      :query(query) => advice.answer(game, query)
       :end => return
       :quit => fail Left {}
     })
   }
+}
+
+fn prompt(game: Game) -> Text {
+  visits = game.visits_left().with_noun("visit", "visits")
+  "Day {game.day}, {visits} left. What now, {game.turn.title}?"
 }
 
 fn attempt(edit game: Game, visit: Visit) -> Text {
@@ -90,6 +83,17 @@ fn computer_turn(edit game: Game, level: Level) {
     }
 
     Console.print(narration.visit(game, visit))
+  }
+}
+
+// Repeats the question until the answer is a command.
+fn ask_command(edit input: io.Reader, question: Str, game: Game) -> Command {
+  loop {
+    line = ask(edit input, question)
+    return commands.parse(line, game) catch mistake {
+      Console.print(mistake.message)
+      continue
+    }
   }
 }
 
