@@ -160,8 +160,14 @@ pub fn forecast(take game: Game) -> Text {
     if not converts.is_empty() { lines += ["Night {night}"] + converts }
   }
 
-  lines.push("Believers at the vote: {game.believer_count()}. The {game.leader().title} would win.")
+  lines.push(outlook(game))
   lines.join("\n")
+}
+
+// The forecast's last line.
+pub fn outlook(take game: Game) -> Text {
+  while not game.is_over() { _ = game.end_turn() }
+  "Believers at the vote: {game.believer_count()}. The {game.leader().title} would win."
 }
 
 pub fn profile(game: Game, who: Resident) -> Text {

@@ -2,11 +2,21 @@
 import ./cascade
 import ./game { Game, Visit }
 import ./post { Correction, Messenger }
+import ./rehearsal { Step }
 import ./story { Version }
 import ./town { Resident }
 
 pub type Query = map | moves | forecast | who(Resident) | hint | help
-pub type Command = visit(Visit) | end | query(Query) | quit
+
+pub type Command =
+  | visit(Visit)
+  | end
+  | query(Query)
+  // What follows "try" is left for `parse_step`, since its defaults have to come from the real
+  // game.
+  | rehearse(first_step: Text?)
+  | drop
+  | quit
 
 pub table Mistake  | message: Str {
   unknown_command  | "That isn't a command. Type help to see them."
@@ -16,6 +26,7 @@ pub table Mistake  | message: Str {
   bad_embellish    | "Type: embellish NAME, as in: embellish agnes"
   bad_correct      | "Type: correct NAME GEESE [via NAME], as in: correct agnes 3"
   bad_who          | "Type: who NAME, as in: who agnes"
+  not_a_step       | "Only a visit or end can follow try."
 }
 
 pub fn parse(line: Str, game: Game) -> Command {
@@ -34,8 +45,19 @@ pub fn parse(line: Str, game: Game) -> Command {
     ["who", ..] => fail Mistake.bad_who
     ["hint"] => :query(:hint)
     ["help" | "?"] => :query(:help)
+    ["try"] => :rehearse(none)
+    ["try", ..] => :rehearse(words[1..].join(" "))
+    ["drop"] => :drop
     ["quit"] => :quit
     else => fail Mistake.unknown_command
+  }
+}
+
+pub fn parse_step(line: Str, game: Game) -> Step {
+  match parse(line, game) {
+    :visit(visit) => :visit(visit)
+    :end => :end
+    else => fail Mistake.not_a_step
   }
 }
 

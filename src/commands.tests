@@ -21,6 +21,18 @@ expect read("embellish") fails :bad_embellish
 expect read("correct agnes") fails :bad_correct
 expect read("correct agnes 3 via") fails :bad_correct
 expect read("correct agnes 99999999999999999999") fails :unknown_version
+expect read("try") == :rehearse(none)
+expect read(" TRY  c O 4") == :rehearse("c o 4")
+expect read("drop it") fails :unknown_command
+
+test "only a visit or end is a step" {
+  game = Game.new(Town.of_strangers())
+  expect parse_step("em a", game) == :visit(:embellish(:agnes))
+  expect parse_step("end", game) == :end
+  for line in ["map", "who agnes", "quit", "try", "try end", "drop"] {
+    expect parse_step(line, game) fails :not_a_step
+  }
+}
 
 test "tell picks the juiciest version that would work" {
   var town = lane([:agnes, :basil, :clara, :digby], 2)

@@ -4,6 +4,7 @@ import server/scenarios { run_command }
 import ./advice
 import ./commands { Mistake }
 import ./election
+import ./fixtures { unwrapped }
 import ./game { Visit }
 import ./post { Correction }
 import ./prose
@@ -162,6 +163,143 @@ test "the result counts the votes for the mayor, and those against her" with sce
 
   with_tool(() => {
     expect run_command("watch --town {number}").stdout.contains(ending)
+  })
+}
+
+// What a line printed, and the prompt that came next.
+data Exchange { reply: Text, prompt: Text }
+
+// Types the setup and then the lines, and returns an exchange for each of the lines.
+fn exchanges(arguments: Str, setup: [Str], lines: [Str]) -> List<Exchange> {
+  ran = run_command(arguments, input: "{(setup + lines).join("\n")}\n")
+  expect ran.exit_code == 0 and ran.stderr == ""
+  var found = List<Exchange>(), reply = List<Text>()
+  for line in ran.stdout.lines() {
+    expect line.size < 80
+    if line.contains("What now") {
+      found.push(Exchange { reply: reply.join("\n").trim_suffix("\n"), prompt: line })
+      reply.clear()
+    } else {
+      reply.push(line)
+    }
+  }
+
+  expect found.size == 1 + setup.size + lines.size
+  found.last_items(lines.size)
+}
+
+// Plays the Clerk in town 8, from day 2.
+fn on_day_2(lines: List<Str>) -> List<Exchange> {
+  exchanges("clerk --town 8", ["correct lloyd 3", "correct olive 3", "correct agnes 3"], lines)
+}
+
+// The count in the forecast's last line, if the reply ends with that.
+fn Exchange.believers(self) -> Int? {
+  rest = try @reply.lines().last()?.strip_prefix("Believers at the vote: ")
+  rest.cut('.').0.to_int()
+}
+
+const not_rehearsing = "You aren't rehearsing. Type try to start."
+const votes_are_in = "The votes are in. Type back, keep or drop."
+
+const three_turn_plan: List<Str> = [
+  "try", "correct olive 4", "correct jonah 4", "correct basil 3",
+  "embellish olive", "end", "correct olive 5",
+]
+
+test "try compares visits, and drop leaves the real game as it was" with scenarios {
+  with_tool(() => {
+    seen = on_day_2(["map", "try correct lloyd 4", "try c o 4", "map", "drop", "forecast", "drop"])
+    expect seen[1].reply.ends_with("\nBelievers at the vote: 14. The Gossip would win.")
+    expect seen[2].reply.ends_with("\nBelievers at the vote: 8. The Clerk would win.")
+    expect seen[2].prompt == "Rehearsal. Day 2, 2 visits left. What now, Clerk?"
+    expect seen[3].reply.ends_with(`On the road: "not 4" to Olive via the Clerk.`)
+    expect seen[4] == seen[0] and not seen[4].reply.contains("On the road")
+    expect seen[4].prompt == "Day 2, 3 visits left. What now, Clerk?"
+    expect seen[5].believers() == 10 and seen[6].reply == not_rehearsing
+  })
+}
+
+test "the player takes both sides of a rehearsal, through night and noon" with scenarios {
+  with_tool(() => {
+    seen = on_day_2(three_turn_plan + ["who olive"])
+    expect seen[0].reply == ""
+    expect seen.filter_map(exchange => exchange.believers()) == [8, 7, 6, 9, 9, 7]
+    expect seen[3].reply.contains("4 geese: Jonah (from Olive) and Sybil (from Olive).")
+    expect seen[3].prompt == "Rehearsal. Day 3, 2 visits left. What now, Gossip?"
+    expect seen[5].reply.contains(`Olive hears "not 4" from the Clerk, and is unmoved.`)
+    expect seen[5].reply.contains(`Jonah hears "not 4" from the Clerk and recants.`)
+    expect seen[5].reply.contains(`Basil hears "not 3" from Agnes and recants.`)
+    expect seen[7].reply.contains("Olive from the Gossip (day 3)")
+  })
+}
+
+test "a try that's mistyped, refused or not a step says why, and changes nothing" with scenarios {
+  (line, reason) = each(
+    ("try correct olive 5", "Nobody has said anything about 5 geese. Yet."),
+    ("try correct zelda 3", "Nobody of that name lives here. A first letter will do."),
+    ("try map", "Only a visit or end can follow try."),
+    ("try quit", "Only a visit or end can follow try."),
+  )
+
+  with_tool(() => {
+    seen = on_day_2([line] + three_turn_plan + [line])
+    expect seen[0].reply == reason and seen[8].reply == reason
+    expect seen[0].prompt == "Day 2, 3 visits left. What now, Clerk?"
+    expect seen[8].prompt == "Rehearsal. Day 3, 2 visits left. What now, Clerk?"
+  })
+}
+
+test "a try during a rehearsal takes its default version from the real game" with scenarios {
+  with_tool(() => {
+    seen = exchanges(
+      "gossip --town 8",
+      [],
+      [
+        "try tell agnes",
+        "try embellish basil",
+        "try tell agnes",
+        "try embellish basil",
+        "tell agnes",
+      ],
+    )
+    expect seen[2] == seen[0] and unwrapped(seen[2].reply).contains("Agnes now believes in 3 geese")
+    expect unwrapped(seen[4].reply).contains("Agnes now believes in 4 geese")
+  })
+}
+
+test "a rehearsal starts with the visits that are left" with scenarios {
+  with_tool(() => {
+    seen = exchanges(
+      "gossip --town 8",
+      ["tell agnes"],
+      ["try embellish sybil", "tell felix", "drop", "who agnes", "who sybil"],
+    )
+    expect seen[0].believers() == 8
+    expect seen[0].prompt == "Rehearsal. Day 1, 3 visits left. What now, Clerk?"
+    expect seen[1].reply == "That's not a job for the Clerk."
+    expect seen[2].reply.contains("Embellishments left: 3.")
+    expect seen[2].prompt == "Day 1, 1 visit left. What now, Gossip?"
+    expect seen[3..].all(profile => profile.reply.contains("The mayor is three geese."))
+  })
+}
+
+test "a rehearsal stops at the vote, with no report" with scenarios {
+  with_tool(() => {
+    lines: List<Str> = List.filled(14, "end") + ["end", "correct olive 3", "moves", "hint", "help"]
+    seen = exchanges("gossip --town 8", ["try"], lines)
+    expect seen[..14].all(step => step.believers() == 6 and not step.reply.contains("=="))
+    expect seen[13..].all(exchange => exchange.prompt == "Rehearsal. The votes are in. What now?")
+    expect seen[14..18].all(exchange => exchange.reply == votes_are_in)
+    expect seen[18].reply.contains("You are the Gossip")
+  })
+}
+
+test "quit or the end of input leaves the program from a rehearsal" with scenarios {
+  input = "try\n" + "end\n".repeat(each(0, 14)) + each("", "quit\nhonk\n")
+  with_tool(() => {
+    output = played("gossip", input)
+    expect output.ends_with("Something honks.") and not output.contains("isn't a command")
   })
 }
 

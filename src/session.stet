@@ -6,7 +6,10 @@ import ./election
 import ./game { Game, Role, Visit }
 import ./narration
 import ./opponent { Level }
+import ./rehearsal { Rehearsal, Step }
 import ./town_map
+
+const votes_are_in = "The votes are in. Type back, keep or drop."
 
 // The player typed quit, or their input ended.
 pub data Left {}
@@ -51,16 +54,22 @@ pub fn play(take game: Game, seat: Seat, level: Level, edit input: io.Reader) {
 fn player_turn(edit game: Game, edit input: io.Reader) {
   Console.print(advice.situation(game))
   while game.visits_left() > 0 {
-    Console.print(match ask_command(edit input, prompt(game), game) {
-      :visit(visit) => attempt(edit game, visit)
-      :query(query) => advice.answer(game, query)
+    match ask_command(edit input, prompt(game), game) {
+      :visit(visit) => Console.print(attempt(edit game, visit))
       :end => return
+      :query(query) => Console.print(advice.answer(game, query))
+      :rehearse(first_step) => {
+        rehearsal = start_rehearsal(game, first_step) else continue
+        rehearse(game, rehearsal, edit input)
+      }
+      :drop => Console.print("You aren't rehearsing. Type try to start.")
       :quit => fail Left {}
-    })
+    }
   }
 }
 
 fn prompt(game: Game) -> Text {
+  if game.is_over() { return "The votes are in. What now?" }
   visits = game.visits_left().with_noun("visit", "visits")
   "Day {game.day}, {visits} left. What now, {game.turn.title}?"
 }
@@ -68,6 +77,50 @@ fn prompt(game: Game) -> Text {
 fn attempt(edit game: Game, visit: Visit) -> Text {
   game.visit(visit) catch refusal { return advice.explain(game, refusal) }
   narration.visit(game, visit)
+}
+
+// Says why, and returns none, if the first step can't be taken.
+fn start_rehearsal(real: Game, first_step: Text?) -> Rehearsal? {
+  var rehearsal = Rehearsal.new(real)
+  line = first_step else return rehearsal
+  step = commands.parse_step(line, real) catch mistake {
+    Console.print(mistake.message)
+    return none
+  }
+
+  if rehearse_step(edit rehearsal, step) { rehearsal } else { none }
+}
+
+fn rehearse(real: Game, take rehearsal: Rehearsal, edit input: io.Reader) {
+  loop {
+    match ask_command(edit input, "Rehearsal. {prompt(rehearsal.game)}", rehearsal.game) {
+      :visit(visit) => _ = rehearse_step(edit rehearsal, :visit(visit))
+      :end => _ = rehearse_step(edit rehearsal, :end)
+      :query(:moves | :hint) if rehearsal.game.is_over() => Console.print(votes_are_in)
+      :query(:help) if rehearsal.game.is_over() => Console.print(advice.help(real.turn))
+      :query(query) => Console.print(advice.answer(rehearsal.game, query))
+      :rehearse(first_step) => rehearsal = start_rehearsal(real, first_step) else continue
+      :drop => return Console.print(advice.situation(real))
+      :quit => fail Left {}
+    }
+  }
+}
+
+// Says why, and returns false, if the step can't be taken.
+fn rehearse_step(edit rehearsal: Rehearsal, step: Step) -> Bool {
+  if rehearsal.game.is_over() {
+    Console.print(votes_are_in)
+    return false
+  }
+
+  lines = rehearsal.take_step(step) catch refusal {
+    Console.print(advice.explain(rehearsal.game, refusal))
+    return false
+  }
+
+  for line in lines { Console.print(line) }
+  Console.print(advice.outlook(copy rehearsal.game))
+  true
 }
 
 fn computer_turn(edit game: Game, level: Level) {

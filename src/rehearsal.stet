@@ -1,0 +1,36 @@
+// A plan that the player tries out, for both sides, on a copy of the real game.
+import ./game { Game, Visit }
+import ./narration
+
+pub type Step = visit(Visit) | end
+
+pub type Rehearsal { pub readonly game: Game }
+
+pub fn Rehearsal.new(take real: Game) -> Rehearsal { Rehearsal { game: real } }
+
+// Returns the step's words and bulletins, or fails if the game refuses it.
+pub fn Rehearsal.take_step(edit self, step: Step) -> List<Text> {
+  require not @game.is_over()
+
+  advance(edit @game, step)
+}
+
+fn advance(edit game: Game, step: Step) -> List<Text> {
+  var lines = List<Text>()
+  if step is :visit(visit) {
+    game.visit(visit)
+    lines.push(narration.visit(game, visit))
+    if game.visits_left() > 0 { return lines }
+  }
+
+  lines += end_turn(edit game)
+
+  // Nobody has a turn on election day, so its noon follows the last night.
+  if game.is_election_day() { lines += end_turn(edit game) }
+  lines
+}
+
+fn end_turn(edit game: Game) -> List<Text> {
+  news = game.end_turn()
+  narration.bulletin(game, news)
+}
