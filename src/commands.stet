@@ -12,9 +12,9 @@ pub type Command =
   | visit(Visit)
   | end
   | query(Query)
-  // What follows "try" is left for `parse_step`, since its defaults have to come from the real
-  // game.
+  // What follows "try" is left for `parse_step`, since its defaults come from the real game.
   | rehearse(first_step: Text?)
+  | back
   | drop
   | quit
 
@@ -47,6 +47,7 @@ pub fn parse(line: Str, game: Game) -> Command {
     ["help" | "?"] => :query(:help)
     ["try"] => :rehearse(none)
     ["try", ..] => :rehearse(words[1..].join(" "))
+    ["back"] => :back
     ["drop"] => :drop
     ["quit"] => :quit
     else => fail Mistake.unknown_command

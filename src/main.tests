@@ -295,6 +295,35 @@ test "a rehearsal stops at the vote, with no report" with scenarios {
   })
 }
 
+test "back undoes steps, with their noons and nights, as far as the real game" with scenarios {
+  with_tool(() => {
+    lines: List<Str> = ["back", "back", "back", "back", "who olive", "map", "back", "back", "back"]
+    seen = on_day_2(three_turn_plan + lines)[three_turn_plan.size..]
+    expect seen[0].reply == "Believers at the vote: 9. The Clerk would win."
+    expect seen.filter_map(exchange => exchange.believers()) == [9, 9, 6, 7, 8, 10]
+    expect seen[3].prompt == "Rehearsal. Day 2, 1 visit left. What now, Clerk?"
+    expect seen[4].reply.contains("Olive from the Gossip (day 2)")
+    expect seen[5].reply.contains("Embellishments left: 2.")
+    expect seen[8].reply == "Nothing to take back."
+    expect seen[8].prompt == "Rehearsal. Day 2, 3 visits left. What now, Clerk?"
+  })
+}
+
+test "back never takes back a real visit" with scenarios {
+  with_tool(() => {
+    seen = exchanges("gossip --town 8", ["tell agnes"], ["back", "try", "back"])
+    expect seen[0].reply == not_rehearsing and seen[2].reply == "Nothing to take back."
+    expect seen[2].prompt == "Rehearsal. Day 1, 1 visit left. What now, Gossip?"
+  })
+}
+
+test "back returns from the vote to the Clerk's last turn" with scenarios {
+  with_tool(() => {
+    seen = exchanges("gossip --town 8", ["try"], List.filled(14, "end") + ["back"])
+    expect seen[14].prompt == "Rehearsal. Day 7, 3 visits left. What now, Clerk?"
+  })
+}
+
 test "quit or the end of input leaves the program from a rehearsal" with scenarios {
   input = "try\n" + "end\n".repeat(each(0, 14)) + each("", "quit\nhonk\n")
   with_tool(() => {

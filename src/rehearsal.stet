@@ -4,7 +4,9 @@ import ./narration
 
 pub type Step = visit(Visit) | end
 
-pub type Rehearsal { pub readonly game: Game }
+data TakenStep { step: Step, before: Game }
+
+pub type Rehearsal { pub readonly game: Game, history: List<TakenStep> = [] }
 
 pub fn Rehearsal.new(take real: Game) -> Rehearsal { Rehearsal { game: real } }
 
@@ -12,7 +14,17 @@ pub fn Rehearsal.new(take real: Game) -> Rehearsal { Rehearsal { game: real } }
 pub fn Rehearsal.take_step(edit self, step: Step) -> List<Text> {
   require not @game.is_over()
 
-  advance(edit @game, step)
+  var next = copy @game
+  lines = advance(edit next, step)
+  @history.push(TakenStep { step, before: replace(edit @game, next) })
+  lines
+}
+
+// Returns false if there's no step to take back.
+pub fn Rehearsal.take_back(edit self) -> Bool {
+  last = @history.pop() else return false
+  @game = last.before
+  true
 }
 
 fn advance(edit game: Game, step: Step) -> List<Text> {

@@ -62,7 +62,7 @@ fn player_turn(edit game: Game, edit input: io.Reader) {
         rehearsal = start_rehearsal(game, first_step) else continue
         rehearse(game, rehearsal, edit input)
       }
-      :drop => Console.print("You aren't rehearsing. Type try to start.")
+      :back | :drop => Console.print("You aren't rehearsing. Type try to start.")
       :quit => fail Left {}
     }
   }
@@ -100,6 +100,13 @@ fn rehearse(real: Game, take rehearsal: Rehearsal, edit input: io.Reader) {
       :query(:help) if rehearsal.game.is_over() => Console.print(advice.help(real.turn))
       :query(query) => Console.print(advice.answer(rehearsal.game, query))
       :rehearse(first_step) => rehearsal = start_rehearsal(real, first_step) else continue
+      :back => Console.print(
+        if rehearsal.take_back() {
+          advice.outlook(copy rehearsal.game)
+        } else {
+          "Nothing to take back."
+        }
+      )
       :drop => return Console.print(advice.situation(real))
       :quit => fail Left {}
     }
