@@ -15,6 +15,7 @@ pub type Command =
   // What follows "try" is left for `parse_step`, since its defaults come from the real game.
   | rehearse(first_step: Text?)
   | back
+  | keep
   | drop
   | quit
 
@@ -48,6 +49,7 @@ pub fn parse(line: Str, game: Game) -> Command {
     ["try"] => :rehearse(none)
     ["try", ..] => :rehearse(words[1..].join(" "))
     ["back"] => :back
+    ["keep"] => :keep
     ["drop"] => :drop
     ["quit"] => :quit
     else => fail Mistake.unknown_command

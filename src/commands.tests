@@ -29,7 +29,7 @@ test "only a visit or end is a step" {
   game = Game.new(Town.of_strangers())
   expect parse_step("em a", game) == :visit(:embellish(:agnes))
   expect parse_step("end", game) == :end
-  for line in ["map", "who agnes", "quit", "try", "try end", "back", "drop"] {
+  for line in ["map", "who agnes", "quit", "try", "try end", "back", "keep", "drop"] {
     expect parse_step(line, game) fails :not_a_step
   }
 }

@@ -324,6 +324,44 @@ test "back returns from the vote to the Clerk's last turn" with scenarios {
   })
 }
 
+test "keep takes only this turn's steps, and the computer chooses its own reply" with scenarios {
+  with_tool(() => {
+    kept = on_day_2(three_turn_plan + ["keep"])[three_turn_plan.size]
+    typed = on_day_2(["correct olive 4", "correct jonah 4", "correct basil 3"])
+    expect kept.reply
+      == "Only this turn's steps are kept.\n" + typed.map(exchange => exchange.reply).join("\n")
+
+    words = unwrapped(kept.reply)
+    expect words.count("A correction sets out") == 3
+    expect words.contains(`takes Basil aside. "It's worse than they printed. The mayor is FIVE`)
+    expect words.contains(`takes Olive aside. "It's worse than they printed. The mayor is TWELVE`)
+    expect words.contains("Believers: 8 ") and not words.contains("On the road")
+    expect kept.prompt == "Day 3, 3 visits left. What now, Clerk?"
+  })
+}
+
+test "keep can take part of a turn, or just end it" with scenarios {
+  with_tool(() => {
+    seen = on_day_2(["try correct olive 4", "keep", "map", "keep", "back", "try end", "keep"])
+    expect seen[1].prompt == "Day 2, 2 visits left. What now, Clerk?"
+    expect seen[2].reply.ends_with(`On the road: "not 4" to Olive via the Clerk.`)
+    expect seen[3].reply == not_rehearsing and seen[4].reply == not_rehearsing
+
+    day_3 = unwrapped(seen[6].reply)
+    expect not day_3.contains("are kept")
+    expect day_3.contains("takes Felix aside") and day_3.contains("toward Edith")
+    expect day_3.contains("Believers: 9 ")
+    expect seen[6].prompt == "Day 3, 3 visits left. What now, Clerk?"
+  })
+}
+
+test "with no steps, keep does what drop does" with scenarios {
+  with_tool(() => {
+    seen = on_day_2(["try", "drop", "try", "keep", "try end", "back", "keep"])
+    expect seen[3] == seen[1] and seen[6] == seen[1]
+  })
+}
+
 test "quit or the end of input leaves the program from a rehearsal" with scenarios {
   input = "try\n" + "end\n".repeat(each(0, 14)) + each("", "quit\nhonk\n")
   with_tool(() => {

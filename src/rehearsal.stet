@@ -27,6 +27,18 @@ pub fn Rehearsal.take_back(edit self) -> Bool {
   true
 }
 
+pub fn Rehearsal.step_count(self) -> Size { @history.size }
+
+// The steps that belong to the turn in which the rehearsal started.
+pub fn Rehearsal.first_turn(self) -> List<Step> {
+  first = @history.first() else return []
+  count =
+    @history.find_where(taken => not is_same_turn(taken.before, first.before)) else @history.size
+  @history[..count].map(taken => taken.step)
+}
+
+fn is_same_turn(a: Game, b: Game) -> Bool { a.day == b.day and a.turn == b.turn }
+
 fn advance(edit game: Game, step: Step) -> List<Text> {
   var lines = List<Text>()
   if step is :visit(visit) {

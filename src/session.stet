@@ -60,9 +60,15 @@ fn player_turn(edit game: Game, edit input: io.Reader) {
       :query(query) => Console.print(advice.answer(game, query))
       :rehearse(first_step) => {
         rehearsal = start_rehearsal(game, first_step) else continue
-        rehearse(game, rehearsal, edit input)
+        kept = rehearse(game, rehearsal, edit input)
+        for step in kept {
+          match step {
+            :visit(visit) => Console.print(attempt(edit game, visit))
+            :end => return
+          }
+        }
       }
-      :back | :drop => Console.print("You aren't rehearsing. Type try to start.")
+      :back | :keep | :drop => Console.print("You aren't rehearsing. Type try to start.")
       :quit => fail Left {}
     }
   }
@@ -91,7 +97,8 @@ fn start_rehearsal(real: Game, first_step: Text?) -> Rehearsal? {
   if rehearse_step(edit rehearsal, step) { rehearsal } else { none }
 }
 
-fn rehearse(real: Game, take rehearsal: Rehearsal, edit input: io.Reader) {
+// Returns the steps to take for real, which are all that can leave a rehearsal.
+fn rehearse(real: Game, take rehearsal: Rehearsal, edit input: io.Reader) -> List<Step> {
   loop {
     match ask_command(edit input, "Rehearsal. {prompt(rehearsal.game)}", rehearsal.game) {
       :visit(visit) => _ = rehearse_step(edit rehearsal, :visit(visit))
@@ -107,7 +114,15 @@ fn rehearse(real: Game, take rehearsal: Rehearsal, edit input: io.Reader) {
           "Nothing to take back."
         }
       )
-      :drop => return Console.print(advice.situation(real))
+      :keep if rehearsal.step_count() > 0 => {
+        kept = rehearsal.first_turn()
+        if kept.size < rehearsal.step_count() { Console.print("Only this turn's steps are kept.") }
+        return kept
+      }
+      :keep | :drop => {
+        Console.print(advice.situation(real))
+        return []
+      }
       :quit => fail Left {}
     }
   }
