@@ -8,6 +8,7 @@ import ./fixtures { unwrapped }
 import ./game { Visit }
 import ./post { Correction }
 import ./prose
+import ./rehearsal { Step }
 import ./story { Version }
 import ./town { Resident }
 import ./town_map
@@ -355,6 +356,22 @@ test "keep can take part of a turn, or just end it" with scenarios {
   })
 }
 
+test "the last turn can be rehearsed to the vote, and keeping it ends the game" with scenarios {
+  input = "end\n".repeat(6)
+  with_tool(() => {
+    lines: List<Str> = ["try end", "try correct edith 3", "end", "forecast", "map", "tell zelda"]
+    seen = exchanges("clerk --town 8", List.filled(6, "end"), lines)
+    expect seen[1].prompt == "Rehearsal. Day 7, 2 visits left. What now, Clerk?"
+    expect seen[2].reply.contains(`Edith hears "not 3" from the Clerk`)
+    expect seen[3].believers() is some(count) and seen[4].reply.contains("Believers: {count} ")
+    expect seen[5].reply == Mistake.unknown_resident.message
+
+    kept = run_command("clerk --town 8", input: "{input}try correct edith 3\nend\nkeep\n").stdout
+    typed = run_command("clerk --town 8", input: "{input}correct edith 3\nend\n").stdout
+    expect kept.cut_text("ELECTION DAY").1 is some(ending) and typed.ends_with(ending)
+  })
+}
+
 test "with no steps, keep does what drop does" with scenarios {
   with_tool(() => {
     seen = on_day_2(["try", "drop", "try", "keep", "try end", "back", "keep"])
@@ -372,13 +389,27 @@ test "quit or the end of input leaves the program from a rehearsal" with scenari
 
 // What to type, and all that the program should then print. It's worked out on a game of its own,
 // which only ever hears of the legal visits.
-type Script { game: Game, rng: Rng, input: Text = "", output: Text = "" }
+type Script {
+  game: Game,
+  rng: Rng,
+  may_rehearse: Bool,
+  set_aside: Game? = none,  // This is the real game, while `game` is a rehearsal's.
+  input: Text = "",
+  output: Text = "",
+}
 
 fn Script.print(edit self, text: Str) { @output.add("{text}\n") }
 
 fn Script.answer(edit self, line: Str) {
   visits = if @game.visits_left() == 1 { "visit" } else { "visits" }
-  @print("\nDay {@game.day}, {@game.visits_left()} {visits} left. What now, {@game.turn.title}?")
+  mark = if @set_aside is none { "" } else { "Rehearsal. " }
+  if @game.is_over() {
+    @print("\n{mark}The votes are in. What now?")
+  } else {
+    left = "{@game.visits_left()} {visits} left"
+    @print("\n{mark}Day {@game.day}, {left}. What now, {@game.turn.title}?")
+  }
+
   @input.add("{line}\n")
 }
 
@@ -401,6 +432,8 @@ fn Script.dawdle(edit self) {
     }),
   ]
 
+  is_over = @game.is_over()
+  role = if is_over and @set_aside is some(real) { real.turn } else { @game.turn }
   var lines: List<(Text, Text)> = [
     ("honk", Mistake.unknown_command.message),
     ("end now", Mistake.unknown_command.message),
@@ -408,21 +441,127 @@ fn Script.dawdle(edit self) {
     ("tell zelda", Mistake.unknown_resident.message),
     ("correct {who.name} 7", Mistake.unknown_version.message),
     ("map", advice.situation(@game)),
-    ("moves", advice.moves(@game)),
+    ("moves", if is_over { votes_are_in } else { advice.moves(@game) }),
     ("forecast", advice.forecast(@game)),
     ("who {who.name}", advice.profile(@game, who)),
-    ("help", advice.help(@game.turn)),
+    ("help", advice.help(role)),
   ]
 
   for visit in visits {
     if @game.refusal(visit) is some(refusal) {
-      lines.push((commands.spell(visit), advice.explain(@game, refusal)))
+      reason: Text = if is_over { votes_are_in } else { advice.explain(@game, refusal) }
+      lines.push((commands.spell(visit), reason))
     }
   }
 
+  if @may_rehearse { lines += @false_starts(visits) }
   (line, reply) = lines[@rng.below(lines.size)]
   @answer(line)
   @print(reply)
+}
+
+// Lines that should neither start nor end a rehearsal, each with its reply.
+fn Script.false_starts(self, visits: [Visit]) -> List<(Text, Text)> {
+  var lines: List<(Text, Text)> = [
+    ("try honk", Mistake.unknown_command.message),
+    ("try keep", Mistake.not_a_step.message),
+  ]
+
+  real = @set_aside else @game
+  for visit in visits {
+    if real.refusal(visit) is some(refusal) {
+      lines.push(("try {commands.spell(visit)}", advice.explain(real, refusal)))
+    }
+  }
+
+  if @set_aside is none {
+    for line in ["back", "keep", "drop"] { lines.push((line, not_rehearsing)) }
+  }
+
+  lines
+}
+
+// Types a random step after the prefix, leaving out a version or a messenger that's the default.
+fn Script.rehearse_step(edit self, prefix: Str) -> Step {
+  choice = if @rng.below(3) == 0 { none } else { @rng.choice(@game.legal_visits()) }
+  if choice is some(visit) {
+    short: Text = match visit {
+      :tell(listener, _) => "t {listener.name}"
+      :embellish(believer) => "em {believer.name}"
+      :correct(sent) => "c {sent.listener.name} {sent.version.geese}"
+    }
+
+    is_default = commands.parse(short, @game) == :visit(visit)
+    @answer(prefix + if is_default { short } else { commands.spell(visit) })
+    @pay(visit)
+  } else {
+    @answer("{prefix}end")
+  }
+
+  if choice is none or @game.visits_left() == 0 { @end_turn() }
+  if @game.day == 8 { @end_turn() }
+  @print_forecast_ending()
+  if choice is some(visit) { :visit(visit) } else { :end }
+}
+
+fn Script.print_forecast_ending(edit self) {
+  forecast = advice.forecast(@game)
+  @print(forecast.lines().last() else panic("a forecast is never empty"))
+}
+
+// Goes back by playing the steps again, where the program keeps a copy of each game.
+fn replayed(take game: Game, steps: [Step]) -> Game {
+  for step in steps {
+    if step is :visit(visit) { game.visit(visit) }
+    if step == :end or game.visits_left() == 0 { _ = game.end_turn() }
+  }
+
+  game
+}
+
+// Rehearses at random, and returns the steps that are there when it types keep.
+fn Script.rehearse(edit self) -> List<Step> {
+  real = copy @game
+  var steps = List<Step>()
+  if @rng.below(2) == 0 { @answer("try") } else { steps.push(@rehearse_step("try ")) }
+  @set_aside = real
+  for _ in 0..@rng.below(12) {
+    match @rng.below(10) {
+      0 => {
+        @answer("try")
+        steps.clear()
+        @game = real
+      }
+      1 | 2 => {
+        @answer("back")
+        undone = steps.pop()
+        @game = replayed(real, steps)
+        if undone is none { @print("Nothing to take back.") } else { @print_forecast_ending() }
+      }
+      3..=7 if not @game.is_over() => steps.push(@rehearse_step(""))
+      else => @dawdle()
+    }
+  }
+
+  is_kept = @rng.below(2) == 0
+  @answer(if is_kept { "keep" } else { "drop" })
+  if not is_kept { steps.clear() }
+  if steps.is_empty() { @print(advice.situation(real)) }
+  @set_aside = none
+  @game = real
+  steps
+}
+
+// Takes the steps for real until the turn is over, and returns whether it is.
+fn Script.keep(edit self, steps: [Step]) -> Bool {
+  up_to_end = if steps.find(:end) is some(at) { at + 1 } else { steps.size }
+  kept = steps[..min(up_to_end, @game.visits_left())]
+  if kept.size < steps.size { @print("Only this turn's steps are kept.") }
+  for step in kept {
+    if step is :visit(visit) { @pay(visit) }
+  }
+
+  kept.has(:end) or @game.visits_left() == 0
 }
 
 fn Script.player_turn(edit self) {
@@ -436,6 +575,12 @@ fn Script.player_turn(edit self) {
 
   while @game.visits_left() > 0 {
     while @rng.below(3) > 0 { @dawdle() }
+    if @may_rehearse and @rng.below(2) == 0 {
+      steps = @rehearse()
+      if @keep(steps) { return }
+      continue
+    }
+
     choice = if @rng.below(6) == 0 { none } else { @rng.choice(@game.legal_visits()) }
     visit = choice else return @answer("end")
     @answer(commands.spell(visit))
@@ -456,8 +601,13 @@ fn Script.end_turn(edit self) {
   for line in narration.bulletin(@game, news) { @print(line) }
 }
 
-fn script_for(seat: Seat, number: Int, level: Level) -> Script {
-  var script = Script { game: Game.new(Town.numbered(number)), rng: random.new(number) }
+fn script_for(seat: Seat, number: Int, level: Level, may_rehearse: Bool = false) -> Script {
+  var script = Script {
+    game: Game.new(Town.numbered(number)),
+    rng: random.new(number),
+    may_rehearse,
+  }
+
   script.print(narration.opening(number))
   script.print("")
   script.print(if seat.role is some(role) { advice.help(role) } else { town_map.legend })
@@ -489,6 +639,22 @@ test "mistyped, refused and free commands leave the rest of the game as it was" 
 ) with scenarios {
   script = script_for(seat, number, :easy)
   with_tool(() => check_script("{seat.name} --town {number} --level easy", script))
+}
+
+test "rehearsals show what would happen, and only kept steps reach the real game" (
+  number: Int,
+  is_clerk: Bool,
+) with scenarios {
+  seat: Seat = if is_clerk { :clerk } else { :gossip }
+  script = script_for(seat, number, :easy, may_rehearse: true)
+  with_tool(() => check_script("{seat.name} --town {number} --level easy", script))
+}
+
+test "a hint in a rehearsal is for the side to move" with scenarios {
+  noon = Game.new(Town.numbered(8)).at_next_noon()
+  with_tool(() => {
+    expect exchanges("gossip --town 8", ["try end"], ["hint"])[0].reply == advice.hint(noon)
+  })
 }
 
 test "the computer plays at the level asked for, or else at normal" with scenarios {

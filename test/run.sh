@@ -47,3 +47,14 @@ grep -q '^limping-correction: "standard input"' errors
   yes honk | head -n 100000
 } | "$PROGRAM" gossip --town 1 > out
 test "$(grep -c 'Day 1, 2 visits left' out)" = 100003
+
+# Rehearsals are unlimited, and a line of five million tries is just one mistake.
+{
+  yes try | head -n 5000000 | tr '\n' ' '
+  echo
+  yes 'try end' | head -n 20000
+  echo drop
+} | "$PROGRAM" gossip --town 1 > out
+test "$(grep -c '^Only a visit or end can follow try' out)" = 1
+test "$(grep -c '^Believers at the vote' out)" = 20000
+test "$(grep -c '^Day 1, 2 visits left' out)" = 3
