@@ -48,6 +48,14 @@ const free_commands = """
     map, help, quit
   """
 
+const rehearsal_commands = """
+  Rehearse a plan for free, playing both sides. A STEP is a visit, or end:
+    try [STEP]          start a new rehearsal from the real game, and take STEP
+    back                take back the last step that you rehearsed
+    keep                take this turn's steps for real, and discard the rest
+    drop                discard the rehearsal, and return to the real game
+  """
+
 pub fn answer(game: Game, query: Query) -> Text {
   match query {
     :map => situation(game)
@@ -60,7 +68,7 @@ pub fn answer(game: Game, query: Query) -> Text {
 }
 
 pub fn help(role: Role) -> Text {
-  "{rules}\n\n{briefing(role)}\n{free_commands}\n\n{town_map.legend}"
+  "{rules}\n\n{briefing(role)}\n{free_commands}\n{rehearsal_commands}\n\n{town_map.legend}"
 }
 
 pub fn situation(game: Game) -> Text {
