@@ -108,7 +108,7 @@ pub type Game {
     }
   }
 
-spec fn spent(diary: [DiaryEntry], day: Int, role: Role) -> Int {
+pub spec fn spent(diary: [DiaryEntry], day: Int, role: Role) -> Int {
   diary.count(entry => entry.day == day and entry.role == role)
 }
 
