@@ -1,7 +1,10 @@
 # Notes
 
 ## Open questions
-None.
+1. If one of a command's visits would be refused, should the others still be made? Typed one to a
+   line they would be, but rule 7 says that a refused command costs nothing. So for now none is made.
+2. What if a command names more people than there are visits left? Typed one to a line, the extra
+   names would fall in a later turn, which I haven't seen yet. For now the whole command is refused.
 
 ## Rules that must always hold
 1. Each resident holds exactly one belief at a time: the last one they were talked into.
@@ -19,6 +22,8 @@ None.
    my real and kept steps.
 10. A rehearsal never lies. If both sides really took its steps, the town would be just as it shows.
 11. `back` restores exactly what was there before the step, and never takes back anything real.
+12. Visits made by one command have just the effect that they'd have had one to a line, with the same
+    versions, tellers and messengers, and the same reply from the computer.
 
 ## Other rules
 - Everyone starts out unconvinced, which needs no source, except three who read the Bugle.
@@ -44,6 +49,11 @@ None.
   alphabet who believes it.
 - With no `via`, `correct` uses the Clerk if they're trusted. Otherwise it uses the first friend in
   the alphabet who would get through if nobody paid another visit, or else the first who's willing.
+- A refused command with several names gives the reason for the first visit that can't be made, as
+  things would stand after the earlier ones. It says whose visit that is, and that none was made. If
+  the visits would run out first, it says how many are left.
+- A name that's typed twice is two visits, so `embellish basil basil` invents two versions.
+- The names end at a number or `via`, so `tell agnes three` is told that nobody has that name.
 - Thirteen believers, in any mix of versions, unseat the mayor.
 - `easy` looks no further than the next noon, so as the Gossip it never looks at a night. That's its
   handicap.
