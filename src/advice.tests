@@ -1,4 +1,4 @@
-import ./fixtures { clerk_decisions, forked_town, lane, random_campaign, unwrapped }
+import ./fixtures { clerk_decisions, forked_town, lane, random_campaign, unwrapped, visit_for }
 import ./game { Visit }
 import ./town { Town }
 
@@ -98,7 +98,7 @@ test "a refusal gives the real reason" {
 }
 
 fn objection(game: Game, line: Str) -> Text {
-  :visit(visit) = commands.parse(line, game) else panic("that isn't a visit")
+  visit = visit_for(line, game)
   explain(game, game.refusal(visit) else panic("the visit is allowed"))
 }
 
@@ -194,7 +194,7 @@ test "the help explains rehearsals to both roles" {
 
 // Types a correction, pays no more visits, and returns what the next noon's bulletin says of it.
 fn noon_report(take game: Game, line: Str) -> Text {
-  :visit(visit) = commands.parse(line, game) else panic("that isn't a visit")
+  visit = visit_for(line, game)
   game.visit(visit)
   _ = game.end_turn()
   news = game.end_turn()

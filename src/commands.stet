@@ -1,23 +1,16 @@
 // Reads what the player types. Whether a visit is allowed is for the game to say.
-import ./cascade
-import ./game { Game, Visit }
-import ./post { Correction, Messenger }
-import ./rehearsal { Step }
+import ./game { Visit }
+import ./post { Messenger }
+import ./round { Errand }
 import ./story { Version }
 import ./town { Resident }
 
 pub type Query = map | moves | forecast | who(Resident) | hint | help
 
-pub type Command =
-  | visit(Visit)
-  | end
-  | query(Query)
-  // What follows "try" is left for `parse_step`, since its defaults come from the real game.
-  | rehearse(first_step: Text?)
-  | back
-  | keep
-  | drop
-  | quit
+// A command that moves the game on, and so can be rehearsed.
+pub type Action = visit(Resident, Errand) | end
+
+pub type Command = act(Action) | query(Query) | rehearse(first: Action?) | back | keep | drop | quit
 
 pub table Mistake  | message: Str {
   unknown_command  | "That isn't a command. Type help to see them."
@@ -30,15 +23,18 @@ pub table Mistake  | message: Str {
   not_a_step       | "Only a visit or end can follow try."
 }
 
-pub fn parse(line: Str, game: Game) -> Command {
+pub fn parse(line: Str) -> Command {
   lowered = line.lower_ascii()
-  words = lowered.words().list()
+  parse_words(lowered.words().list())
+}
+
+fn parse_words(words: [Str]) -> Command {
   match words {
-    ["tell" | "t", ..] => :visit(parse_tell(words[1..], game))
-    ["embellish" | "em", name] => :visit(:embellish(parse_resident(name)))
+    ["tell" | "t", ..] => :act(parse_tell(words[1..]))
+    ["embellish" | "em", name] => :act(:visit(parse_resident(name), :embellish))
     ["embellish" | "em", ..] => fail Mistake.bad_embellish
-    ["correct" | "c", ..] => :visit(parse_correct(words[1..], game))
-    ["end"] => :end
+    ["correct" | "c", ..] => :act(parse_correct(words[1..]))
+    ["end"] => :act(:end)
     ["map"] => :query(:map)
     ["moves"] => :query(:moves)
     ["forecast"] => :query(:forecast)
@@ -47,7 +43,12 @@ pub fn parse(line: Str, game: Game) -> Command {
     ["hint"] => :query(:hint)
     ["help" | "?"] => :query(:help)
     ["try"] => :rehearse(none)
-    ["try", ..] => :rehearse(words[1..].join(" "))
+    // This keeps a long line of tries from overflowing the stack.
+    ["try", "try", ..] => fail Mistake.not_a_step
+    ["try", ..] => {
+      :act(action) = parse_words(words[1..]) else fail Mistake.not_a_step
+      :rehearse(action)
+    }
     ["back"] => :back
     ["keep"] => :keep
     ["drop"] => :drop
@@ -56,49 +57,26 @@ pub fn parse(line: Str, game: Game) -> Command {
   }
 }
 
-pub fn parse_step(line: Str, game: Game) -> Step {
-  match parse(line, game) {
-    :visit(visit) => :visit(visit)
-    :end => :end
-    else => fail Mistake.not_a_step
-  }
-}
-
-fn parse_tell(words: [Str], game: Game) -> Visit {
+fn parse_tell(words: [Str]) -> Action {
   match words {
-    [name] => {
-      listener = parse_resident(name)
-      :tell(listener, likeliest_version(game, listener))
-    }
-    [name, geese] => :tell(parse_resident(name), parse_version(geese))
+    [name] => :visit(parse_resident(name), :tell(none))
+    [name, geese] => :visit(parse_resident(name), :tell(parse_version(geese)))
     else => fail Mistake.bad_tell
   }
 }
 
-// The juiciest version that the listener would take. Failing that, it's one that they've at least
-// heard of, so that the refusal makes sense.
-fn likeliest_version(game: Game, listener: Resident) -> Version {
-  versions = game.versions()
-  versions.last_where(version => game.refusal(:tell(listener, version)) is none)
-    else versions.last_where(
-      version => cascade.voices(game.town, game.record, listener, version).believing > 0
-    )
-    else game.newest
-}
-
-fn parse_correct(words: [Str], game: Game) -> Visit {
+fn parse_correct(words: [Str]) -> Action {
   [name, geese, ..] = words else fail Mistake.bad_correct
   listener = parse_resident(name)
   version = parse_version(geese)
-  messenger: Messenger = match words[2..] {
-    // If nobody can carry it, the game refuses the Clerk and says why.
-    [] => game.best_messenger(listener, version) else :clerk
+  messenger: Messenger? = match words[2..] {
+    [] => none
     ["via", "clerk"] | ["via", "the", "clerk"] => :clerk
     ["via", friend] => :friend(parse_resident(friend))
     else => fail Mistake.bad_correct
   }
 
-  :correct(Correction { listener, version, messenger })
+  :visit(listener, :correct(version, messenger))
 }
 
 fn parse_resident(word: Str) -> Resident {

@@ -1,14 +1,16 @@
 import random
-import ./fixtures { lane }
+import ./fixtures { lane, visit_for }
+import ./game { Game }
 import ./narration
+import ./post { Correction }
 import ./town { Town }
 
-fn read(line: Str) -> Command { parse(line, Game.new(Town.of_strangers())) }
+fn read(line: Str) -> Visit { visit_for(line, Game.new(Town.of_strangers())) }
 
-expect read("  TELL   Agnes ") == :visit(:tell(:agnes, :three_geese))
-expect read("t y 12") == :visit(:tell(:yusuf, :dozen_geese))
-expect read("c a 3 via c") is :visit(:correct(sent)) and sent.messenger == :friend(:clara)
-expect read("c a 3 via clerk") is :visit(:correct(sent)) and sent.messenger == :clerk
+expect read("  TELL   Agnes ") == :tell(:agnes, :three_geese)
+expect read("t y 12") == :tell(:yusuf, :dozen_geese)
+expect read("c a 3 via c") is :correct(sent) and sent.messenger == :friend(:clara)
+expect read("c a 3 via clerk") is :correct(sent) and sent.messenger == :clerk
 expect read("c a 3 via the Clerk") == read("c a 3 via clerk")
 expect read("") fails :unknown_command
 expect read("end it all") fails :unknown_command
@@ -21,16 +23,15 @@ expect read("embellish") fails :bad_embellish
 expect read("correct agnes") fails :bad_correct
 expect read("correct agnes 3 via") fails :bad_correct
 expect read("correct agnes 99999999999999999999") fails :unknown_version
-expect read("try") == :rehearse(none)
-expect read(" TRY  c O 4") == :rehearse("c o 4")
+expect parse("try") == :rehearse(none)
+expect parse(" TRY  c O 4") == :rehearse(:visit(:olive, :correct(:four_geese, none)))
 expect read("drop it") fails :unknown_command
 
 test "only a visit or end is a step" {
-  game = Game.new(Town.of_strangers())
-  expect parse_step("em a", game) == :visit(:embellish(:agnes))
-  expect parse_step("end", game) == :end
+  expect parse("try em a") == :rehearse(:visit(:agnes, :embellish))
+  expect parse("try end") == :rehearse(:end)
   for line in ["map", "who agnes", "quit", "try", "try end", "back", "keep", "drop"] {
-    expect parse_step(line, game) fails :not_a_step
+    expect parse("try {line}") fails :not_a_step
   }
 }
 
@@ -39,8 +40,8 @@ test "tell picks the juiciest version that would work" {
   for who in [Resident.agnes, :clara] { town.character(who).reads_paper = true }
   var game = Game.new(town)
   game.visit(:embellish(:agnes))
-  expect parse("tell basil", game) == :visit(:tell(:basil, :four_geese))
-  expect parse("tell digby", game) == :visit(:tell(:digby, :three_geese))
+  expect visit_for("tell basil", game) == :tell(:basil, :four_geese)
+  expect visit_for("tell digby", game) == :tell(:digby, :three_geese)
 }
 
 test "a tell that can't work is about a version that a friend believes, or else the newest" {
@@ -48,8 +49,8 @@ test "a tell that can't work is about a version that a friend believes, or else 
   for who in [Resident.agnes, :clara] { town.character(who).reads_paper = true }
   var game = Game.new(town)
   game.visit(:embellish(:clara))
-  expect parse("tell basil", game) == :visit(:tell(:basil, :three_geese))
-  expect parse("tell digby", game) == :visit(:tell(:digby, :four_geese))
+  expect visit_for("tell basil", game) == :tell(:basil, :three_geese)
+  expect visit_for("tell digby", game) == :tell(:digby, :four_geese)
 }
 
 test "with no via, the messenger is the Clerk if trusted, or else the first suitable friend" {
@@ -63,8 +64,8 @@ test "with no via, the messenger is the Clerk if trusted, or else the first suit
     game.visit(:correct(Correction { listener, version: :three_geese, messenger: :clerk }))
   }
 
-  expect parse("correct basil 3", game.at_next_noon())
-    == :visit(:correct(Correction { listener: :basil, version: :three_geese, messenger }))
+  expect visit_for("correct basil 3", game.at_next_noon())
+    == :correct(Correction { listener: :basil, version: :three_geese, messenger })
 }
 
 test "with no via, a friend who's about to drop the correction is passed over" {
@@ -86,14 +87,14 @@ test "with no via, a friend who's about to drop the correction is passed over" {
     game.visit(:correct(Correction { listener: :clara, version: :four_geese, messenger: :clerk }))
   }
 
-  expect parse("correct basil 3", game) == parse("correct basil 3 via digby", game)
+  expect visit_for("correct basil 3", game) == visit_for("correct basil 3 via digby", game)
 }
 
 test "every legal visit can be typed" (number: Int) {
   var game = Game.new(Town.numbered(number)), rng = random.new(number)
   while not game.is_over() {
     visits = game.legal_visits()
-    for visit in visits { expect parse(spell(visit), game) == :visit(visit) }
+    for visit in visits { expect visit_for(spell(visit), game) == visit }
     if rng.choice(visits) is some(visit) { game.visit(visit) } else { _ = game.end_turn() }
   }
 }
@@ -101,5 +102,5 @@ test "every legal visit can be typed" (number: Int) {
 test "a messenger can be typed just as the game prints them" {
   messenger = each([Messenger.clerk] + Resident.all.map(who => Messenger.friend(who)))
   expect read("correct agnes 3 via {narration.messenger_name(messenger)}")
-    == :visit(:correct(Correction { listener: :agnes, version: :three_geese, messenger }))
+    == :correct(Correction { listener: :agnes, version: :three_geese, messenger })
 }

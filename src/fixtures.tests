@@ -1,6 +1,7 @@
 // Towns and games for the other tests.
 import random
-import ./game { Game }
+import ./commands
+import ./game { Game, Visit }
 import ./record { Conversation, Record, Speaker }
 import ./story { Belief }
 import ./town { Need, Resident, Town }
@@ -77,6 +78,12 @@ pub fn clerk_decisions(number: Int) -> List<Game> {
   }
 
   decisions
+}
+
+// The one visit that this line asks for, whether or not the game would allow it.
+pub fn visit_for(line: Str, game: Game) -> Visit {
+  :act(:visit(who, errand)) = commands.parse(line) else panic("that isn't a visit")
+  errand.visit_to(who, game)
 }
 
 // Puts the text on one line, so that wrapping doesn't matter.

@@ -491,7 +491,8 @@ fn Script.rehearse_step(edit self, prefix: Str) -> Step {
       :correct(sent) => "c {sent.listener.name} {sent.version.geese}"
     }
 
-    is_default = commands.parse(short, @game) == :visit(visit)
+    is_default =
+      commands.parse(short) is :act(:visit(who, errand)) and errand.visit_to(who, @game) == visit
     @answer(prefix + if is_default { short } else { commands.spell(visit) })
     @pay(visit)
   } else {

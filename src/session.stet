@@ -1,7 +1,7 @@
 // Runs a game at the terminal.
 import io
 import ./advice
-import ./commands { Command }
+import ./commands { Action, Command }
 import ./election
 import ./game { Game, Role, Visit }
 import ./narration
@@ -54,12 +54,12 @@ pub fn play(take game: Game, seat: Seat, level: Level, edit input: io.Reader) {
 fn player_turn(edit game: Game, edit input: io.Reader) {
   Console.print(advice.situation(game))
   while game.visits_left() > 0 {
-    match ask_command(edit input, prompt(game), game) {
-      :visit(visit) => Console.print(attempt(edit game, visit))
-      :end => return
+    match ask_command(edit input, prompt(game)) {
+      :act(:visit(who, errand)) => Console.print(attempt(edit game, errand.visit_to(who, game)))
+      :act(:end) => return
       :query(query) => Console.print(advice.answer(game, query))
-      :rehearse(first_step) => {
-        rehearsal = start_rehearsal(game, first_step) else continue
+      :rehearse(first) => {
+        rehearsal = start_rehearsal(game, first) else continue
         kept = rehearse(game, rehearsal, edit input)
         for step in kept {
           match step {
@@ -86,27 +86,21 @@ fn attempt(edit game: Game, visit: Visit) -> Text {
 }
 
 // Says why, and returns none, if the first step can't be taken.
-fn start_rehearsal(real: Game, first_step: Text?) -> Rehearsal? {
+fn start_rehearsal(real: Game, first: Action?) -> Rehearsal? {
   var rehearsal = Rehearsal.new(real)
-  line = first_step else return rehearsal
-  step = commands.parse_step(line, real) catch mistake {
-    Console.print(mistake.message)
-    return none
-  }
-
-  if rehearse_step(edit rehearsal, step) { rehearsal } else { none }
+  action = first else return rehearsal
+  if rehearse_action(edit rehearsal, action) { rehearsal } else { none }
 }
 
 // Returns the steps to take for real, which are all that can leave a rehearsal.
 fn rehearse(real: Game, take rehearsal: Rehearsal, edit input: io.Reader) -> List<Step> {
   loop {
-    match ask_command(edit input, "Rehearsal. {prompt(rehearsal.game)}", rehearsal.game) {
-      :visit(visit) => _ = rehearse_step(edit rehearsal, :visit(visit))
-      :end => _ = rehearse_step(edit rehearsal, :end)
+    match ask_command(edit input, "Rehearsal. {prompt(rehearsal.game)}") {
+      :act(action) => _ = rehearse_action(edit rehearsal, action)
       :query(:moves | :hint) if rehearsal.game.is_over() => Console.print(votes_are_in)
       :query(:help) if rehearsal.game.is_over() => Console.print(advice.help(real.turn))
       :query(query) => Console.print(advice.answer(rehearsal.game, query))
-      :rehearse(first_step) => rehearsal = start_rehearsal(real, first_step) else continue
+      :rehearse(first) => rehearsal = start_rehearsal(real, first) else continue
       :back => Console.print(
         if rehearsal.take_back() {
           advice.outlook(copy rehearsal.game)
@@ -129,10 +123,15 @@ fn rehearse(real: Game, take rehearsal: Rehearsal, edit input: io.Reader) -> Lis
 }
 
 // Says why, and returns false, if the step can't be taken.
-fn rehearse_step(edit rehearsal: Rehearsal, step: Step) -> Bool {
+fn rehearse_action(edit rehearsal: Rehearsal, action: Action) -> Bool {
   if rehearsal.game.is_over() {
     Console.print(votes_are_in)
     return false
+  }
+
+  step: Step = match action {
+    :visit(who, errand) => :visit(errand.visit_to(who, rehearsal.game))
+    :end => :end
   }
 
   lines = rehearsal.take_step(step) catch refusal {
@@ -162,10 +161,10 @@ fn computer_turn(edit game: Game, level: Level) {
 }
 
 // Repeats the question until the answer is a command.
-fn ask_command(edit input: io.Reader, question: Str, game: Game) -> Command {
+fn ask_command(edit input: io.Reader, question: Str) -> Command {
   loop {
     line = ask(edit input, question)
-    return commands.parse(line, game) catch mistake {
+    return commands.parse(line) catch mistake {
       Console.print(mistake.message)
       continue
     }

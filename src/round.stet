@@ -1,0 +1,32 @@
+// The visits that a command asks for, and how the game fills in what it leaves out.
+import ./cascade
+import ./game { Game, Visit }
+import ./post { Correction, Messenger }
+import ./story { Version }
+import ./town { Resident }
+
+// What a visit is for. A version or a messenger that's none is left to the game.
+pub type Errand = tell(version: Version?) | embellish | correct(version: Version, via: Messenger?)
+
+pub fn Errand.visit_to(self, who: Resident, game: Game) -> Visit {
+  match self {
+    :tell(version) => :tell(who, version else likeliest_version(game, who))
+    :embellish => :embellish(who)
+    :correct(version, via) => {
+      // If nobody can carry it, the game refuses the Clerk and says why.
+      messenger: Messenger = via else game.best_messenger(who, version) else :clerk
+      :correct(Correction { listener: who, version, messenger })
+    }
+  }
+}
+
+// The juiciest version that the listener would take. Failing that, it's one that they've at least
+// heard of, so that the refusal makes sense.
+fn likeliest_version(game: Game, listener: Resident) -> Version {
+  versions = game.versions()
+  versions.last_where(version => game.refusal(:tell(listener, version)) is none)
+    else versions.last_where(
+      version => cascade.voices(game.town, game.record, listener, version).believing > 0
+    )
+    else game.newest
+}
