@@ -7,6 +7,7 @@ import ./narration { messenger_name }
 import ./opponent
 import ./post { Correction }
 import ./prose { names, series, wrap }
+import ./round { Refused, Round }
 import ./story { Version }
 import ./town { Resident, majority }
 import ./town_map
@@ -107,6 +108,18 @@ pub fn explain(game: Game, refusal: Refusal) -> Text {
     :unwilling_messenger(sent) =>
       "{messenger_name(sent.messenger)} doesn't hold that correction. {alternatives(game, sent)}"
   })
+}
+
+// The reason may speak of the round's earlier visits, so this adds that they weren't really made.
+pub fn explain_round(game: Game, round: Round, refused: Refused) -> Text {
+  reason = explain(refused.trial, refused.reason)
+  if round.residents.size == 1 { return reason }
+  if refused.reason == :no_visits_left {
+    left = game.visits_left().with_noun("visit", "visits")
+    return "You have only {left} left today, so none of these was made."
+  }
+
+  "{reason}\nThat rules out the visit to {refused.who.title}, so none of these was made."
 }
 
 fn tally(game: Game, who: Resident, version: Version) -> Text {

@@ -1,14 +1,14 @@
 // Reads what the player types. Whether a visit is allowed is for the game to say.
 import ./game { Visit }
 import ./post { Messenger }
-import ./round { Errand }
+import ./round { Round }
 import ./story { Version }
 import ./town { Resident }
 
 pub type Query = map | moves | forecast | who(Resident) | hint | help
 
 // A command that moves the game on, and so can be rehearsed.
-pub type Action = visit(Resident, Errand) | end
+pub type Action = visits(Round) | end
 
 pub type Command = act(Action) | query(Query) | rehearse(first: Action?) | back | keep | drop | quit
 
@@ -30,10 +30,9 @@ pub fn parse(line: Str) -> Command {
 
 fn parse_words(words: [Str]) -> Command {
   match words {
-    ["tell" | "t", ..] => :act(parse_tell(words[1..]))
-    ["embellish" | "em", name] => :act(:visit(parse_resident(name), :embellish))
-    ["embellish" | "em", ..] => fail Mistake.bad_embellish
-    ["correct" | "c", ..] => :act(parse_correct(words[1..]))
+    ["tell" | "t", ..] => :act(:visits(parse_tell(words[1..])))
+    ["embellish" | "em", ..] => :act(:visits(parse_embellish(words[1..])))
+    ["correct" | "c", ..] => :act(:visits(parse_correct(words[1..])))
     ["end"] => :act(:end)
     ["map"] => :query(:map)
     ["moves"] => :query(:moves)
@@ -57,27 +56,47 @@ fn parse_words(words: [Str]) -> Command {
   }
 }
 
-fn parse_tell(words: [Str]) -> Action {
-  match words {
-    [name] => :visit(parse_resident(name), :tell(none))
-    [name, geese] => :visit(parse_resident(name), :tell(parse_version(geese)))
-    else => fail Mistake.bad_tell
-  }
+fn parse_tell(words: [Str]) -> Round {
+  count = name_count(words)
+  if count == 0 or words.size > count + 1 { fail Mistake.bad_tell }
+  residents = parse_residents(words[..count])
+  version = words.get(count).map(geese => parse_version(geese))
+  Round { residents, errand: :tell(version) }
 }
 
-fn parse_correct(words: [Str]) -> Action {
-  [name, geese, ..] = words else fail Mistake.bad_correct
-  listener = parse_resident(name)
-  version = parse_version(geese)
-  messenger: Messenger? = match words[2..] {
+fn parse_embellish(words: [Str]) -> Round {
+  if words.is_empty() or name_count(words) < words.size { fail Mistake.bad_embellish }
+  Round { residents: parse_residents(words), errand: :embellish }
+}
+
+fn parse_correct(words: [Str]) -> Round {
+  if words.size < 2 { fail Mistake.bad_correct }
+  var count = name_count(words)
+
+  // With no number, the second word is taken for a bad one, as in "correct agnes three".
+  if count == words.size or words[count] == "via" { count = 1 }
+  residents = parse_residents(words[..count])
+  version = parse_version(words[count])
+  messenger: Messenger? = match words[count + 1..] {
     [] => none
     ["via", "clerk"] | ["via", "the", "clerk"] => :clerk
     ["via", friend] => :friend(parse_resident(friend))
     else => fail Mistake.bad_correct
   }
 
-  :visit(listener, :correct(version, messenger))
+  Round { residents, errand: :correct(version, messenger) }
 }
+
+// The first word is always taken for a name, and so are any others before a number or "via".
+fn name_count(words: [Str]) -> Size {
+  for at in 1..words.size {
+    if not words[at][0].is_letter() or words[at] == "via" { return at }
+  }
+
+  words.size
+}
+
+fn parse_residents(names: [Str]) -> List<Resident> { names.map(name => parse_resident(name)) }
 
 fn parse_resident(word: Str) -> Resident {
   Resident.all.first_where(who => who.name.starts_with(word)) else fail Mistake.unknown_resident

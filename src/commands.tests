@@ -3,6 +3,7 @@ import ./fixtures { lane, visit_for }
 import ./game { Game }
 import ./narration
 import ./post { Correction }
+import ./round { Errand }
 import ./town { Town }
 
 fn read(line: Str) -> Visit { visit_for(line, Game.new(Town.of_strangers())) }
@@ -16,7 +17,7 @@ expect read("") fails :unknown_command
 expect read("end it all") fails :unknown_command
 expect read("tell zelda") fails :unknown_resident
 expect read("tell agnes 3 4") fails :bad_tell
-expect read("embellish agnes basil") fails :bad_embellish
+expect read("embellish agnes 4") fails :bad_embellish
 expect read("correct agnes 3 by basil") fails :bad_correct
 expect read("tell") fails :bad_tell
 expect read("embellish") fails :bad_embellish
@@ -24,11 +25,57 @@ expect read("correct agnes") fails :bad_correct
 expect read("correct agnes 3 via") fails :bad_correct
 expect read("correct agnes 99999999999999999999") fails :unknown_version
 expect parse("try") == :rehearse(none)
-expect parse(" TRY  c O 4") == :rehearse(:visit(:olive, :correct(:four_geese, none)))
+expect parse(" TRY  c O 4") == :rehearse(visiting([:olive], :correct(:four_geese, none)))
 expect read("drop it") fails :unknown_command
 
+fn visiting(residents: [Resident], errand: Errand) -> Action {
+  :visits(Round { residents, errand })
+}
+
+test "a visit command takes several names, in the order typed" {
+  expect parse("tell Basil  a") == :act(visiting([:basil, :agnes], :tell(none)))
+  expect parse("t t e 12") == :act(visiting([:tilda, :edith], :tell(:dozen_geese)))
+  expect parse("embellish agnes basil") == :act(visiting([:agnes, :basil], :embellish))
+  expect parse("em b b") == :act(visiting([:basil, :basil], :embellish))
+  expect parse("c c vi a 4")
+    == :act(visiting([:clara, :viola, :agnes], :correct(:four_geese, none)))
+  expect parse("c a v 3 via v")
+    == :act(visiting([:agnes, :viola], :correct(:three_geese, :friend(:viola))))
+  expect parse("try c a b 3 via the clerk")
+    == :rehearse(visiting([:agnes, :basil], :correct(:three_geese, :clerk)))
+}
+
+test "a mistake among several words is put down to the right one" {
+  (line, mistake) = each(
+    ("tell agnes zelda", Mistake.unknown_resident),
+    ("tell agnes three", Mistake.unknown_resident),
+    ("tell agnes, basil", Mistake.unknown_resident),
+    ("tell 3 agnes", Mistake.unknown_resident),
+    ("tell agnes basil 7", Mistake.unknown_version),
+    ("tell agnes 3 basil", Mistake.bad_tell),
+    ("tell agnes via basil", Mistake.bad_tell),
+    ("em agnes zelda", Mistake.unknown_resident),
+    ("em agnes basil 4", Mistake.bad_embellish),
+    ("correct agnes zelda 3", Mistake.unknown_resident),
+    ("correct 3 agnes", Mistake.unknown_resident),
+    ("correct agnes three", Mistake.unknown_version),
+    ("correct agnes basil clara", Mistake.unknown_version),
+    ("correct agnes basil via clara", Mistake.unknown_version),
+    ("correct agnes 3 basil 4", Mistake.bad_correct),
+    ("correct agnes 3 via basil clara", Mistake.bad_correct),
+    ("who agnes basil", Mistake.bad_who),
+  )
+
+  expect mistake_in(line) == mistake and mistake_in("try {line}") == mistake
+}
+
+fn mistake_in(line: Str) -> Mistake? {
+  _ = parse(line) catch mistake { return mistake }
+  none
+}
+
 test "only a visit or end is a step" {
-  expect parse("try em a") == :rehearse(:visit(:agnes, :embellish))
+  expect parse("try em a") == :rehearse(visiting([:agnes], :embellish))
   expect parse("try end") == :rehearse(:end)
   for line in ["map", "who agnes", "quit", "try", "try end", "back", "keep", "drop"] {
     expect parse("try {line}") fails :not_a_step

@@ -82,8 +82,9 @@ pub fn clerk_decisions(number: Int) -> List<Game> {
 
 // The one visit that this line asks for, whether or not the game would allow it.
 pub fn visit_for(line: Str, game: Game) -> Visit {
-  :act(:visit(who, errand)) = commands.parse(line) else panic("that isn't a visit")
-  errand.visit_to(who, game)
+  :act(:visits(round)) = commands.parse(line) else panic("that isn't a visit")
+  [who] = round.residents else panic("that's several visits")
+  round.errand.visit_to(who, game)
 }
 
 // Puts the text on one line, so that wrapping doesn't matter.

@@ -4,7 +4,7 @@ import server/scenarios { run_command }
 import ./advice
 import ./commands { Mistake }
 import ./election
-import ./fixtures { unwrapped }
+import ./fixtures { unwrapped, visit_for }
 import ./game { Visit }
 import ./post { Correction }
 import ./prose
@@ -189,10 +189,10 @@ fn exchanges(arguments: Str, setup: [Str], lines: [Str]) -> List<Exchange> {
   found.last_items(lines.size)
 }
 
+const day_1: List<Str> = ["correct lloyd 3", "correct olive 3", "correct agnes 3"]
+
 // Plays the Clerk in town 8, from day 2.
-fn on_day_2(lines: List<Str>) -> List<Exchange> {
-  exchanges("clerk --town 8", ["correct lloyd 3", "correct olive 3", "correct agnes 3"], lines)
-}
+fn on_day_2(lines: List<Str>) -> List<Exchange> { exchanges("clerk --town 8", day_1, lines) }
 
 // The count in the forecast's last line, if the reply ends with that.
 fn Exchange.believers(self) -> Int? {
@@ -387,6 +387,133 @@ test "quit or the end of input leaves the program from a rehearsal" with scenari
   })
 }
 
+// Checks that the command prints what these lines do, and returns its exchange, unwrapped.
+fn same_as_lines(arguments: Str, setup: [Str], command: Str, lines: [Str]) -> Exchange {
+  together = exchanges(arguments, setup, [command])[0]
+  apart = exchanges(arguments, setup, lines)
+  expect together.reply == apart.map(exchange => exchange.reply).join("\n")
+  expect together.prompt == apart[apart.size - 1].prompt
+  Exchange { reply: unwrapped(together.reply), prompt: together.prompt }
+}
+
+test "one command corrects two people, and one prompt follows" with scenarios {
+  with_tool(() => {
+    seen = same_as_lines("clerk --town 8", day_1, "correct olive jonah 4", [
+      "c o 4 via clerk", "c j 4 via clerk",
+    ])
+    expect seen.prompt == "Day 2, 1 visit left. What now, Clerk?"
+    expect on_day_2(["correct olive jonah 4", "forecast"])[1].believers() == 7
+  })
+}
+
+test "each name gets its own messenger, and the last visit ends the turn" with scenarios {
+  lines: List<Str> = ["c b 3 via agnes", "c w 3 via clerk", "c k 3 via lloyd"]
+  with_tool(() => {
+    reply = same_as_lines("clerk --town 8", day_1, "c b w k 3", lines).reply
+    expect reply.contains("takes Kitty aside") and reply.contains("toward Edith")
+    expect reply.contains(`Basil hears "not 3" from Agnes and recants.`)
+    expect reply.contains(`Wilma hears "not 3" from the Clerk and recants.`)
+    expect reply.contains(`Kitty hears "not 3" from Lloyd, and is unmoved.`)
+    expect reply.contains("Believers: 8 ")
+  })
+}
+
+test "a via applies to every name" with scenarios {
+  with_tool(() => {
+    seen = on_day_2(["correct felix kitty 3 via lloyd", "map"])
+    expect seen[1].reply.lines().last()
+      == `On the road: "not 3" to Felix via Lloyd and "not 3" to Kitty via Lloyd.`
+  })
+}
+
+test "each name in a rehearsal is a step of its own" with scenarios {
+  with_tool(() => {
+    tried =
+      same_as_lines("clerk --town 8", day_1, "try correct olive jonah 4", ["try c o 4", "c j 4"])
+    expect tried.reply.contains("vote: 8. The Clerk would win. - A correction sets out for Jonah")
+    expect tried.reply.ends_with("Believers at the vote: 7. The Clerk would win.")
+    expect tried.prompt == "Rehearsal. Day 2, 1 visit left. What now, Clerk?"
+
+    seen = on_day_2(["try correct olive jonah 4", "back", "keep"])
+    expect seen[1].reply == "Believers at the vote: 8. The Clerk would win."
+    expect seen[2] == on_day_2(["correct olive 4"])[0]
+    expect seen[2].prompt == "Day 2, 2 visits left. What now, Clerk?"
+  })
+}
+
+test "the first person told can tell the second" with scenarios {
+  with_tool(() => {
+    expect not exchanges("gossip --town 8", [], ["moves"])[0].reply.contains("Kitty")
+    seen = same_as_lines("gossip --town 8", [], "tell felix kitty", ["t f", "t k"])
+    expect seen.reply.contains("Basil toward Felix") and seen.reply.contains("Felix toward Kitty")
+    expect seen.reply.contains("Believers: 9 ") and seen.prompt.starts_with("Day 2,")
+  })
+}
+
+test "each name in an embellishment gets the next version" with scenarios {
+  with_tool(() => {
+    seen = exchanges("gossip --town 8", [], ["em basil sybil"])[0]
+    words = unwrapped(seen.reply)
+    expect words.contains(`takes Basil aside. "It's worse than they printed. The mayor is FOUR`)
+    expect words.contains(`takes Sybil aside. "It's worse than they printed. The mayor is FIVE`)
+    expect words.contains("Believers: 4 ") and words.contains("Embellishments left: 1.")
+    expect seen.prompt.starts_with("Day 2,")
+    _ = same_as_lines("gossip --town 8", [], "em basil basil", ["em b", "em b"])
+  })
+}
+
+test "each listener gets their own version, unless one is named" with scenarios {
+  setup: List<Str> = ["embellish sybil", "end"]
+  with_tool(() => {
+    own = same_as_lines("gossip --town 8", setup, "tell agnes jonah", ["t a 3", "t j 4"])
+    expect own.reply.contains("Believers: 4 ") and own.prompt.starts_with("Day 3,")
+
+    named = same_as_lines("gossip --town 8", setup, "t j t 4", ["t j 4", "t t 4"])
+    expect named.reply.contains("Olive toward Jonah") and named.reply.contains("Olive toward Tilda")
+    expect named.reply.contains("Believers: 6 ") and named.prompt.starts_with("Day 3,")
+  })
+}
+
+test "if any name is mistyped, refused or one too many, the command costs nothing" with scenarios {
+  (line, reply) = each(
+    ("correct jonah zelda 4", "Nobody of that name lives here. A first letter will do."),
+    (
+      "correct jonah felix wilma digby 4",
+      "You have only 3 visits left today, so none of these was made.",
+    ),
+    (
+      "correct jonah felix jonah 4",
+      """
+        That correction is already on its way to Jonah.
+        That rules out the visit to Jonah, so none of these was made.
+        """,
+    ),
+  )
+
+  with_tool(() => {
+    seen = on_day_2(["map", line, "try {line}", "map", "try", line, "back", "end", "try {line}"])
+    for at in [1, 2, 5, 8] {
+      expect seen[at].reply == reply and seen[at].prompt == seen[at - 1].prompt
+    }
+
+    expect seen[3] == seen[0] and seen[6].reply == "Nothing to take back."
+  })
+}
+
+test "a command can't use more visits or embellishments than are left" with scenarios {
+  with_tool(() => {
+    seen = exchanges("gossip --town 8", ["em basil sybil"], ["em b s", "em b", "tell agnes felix"])
+    expect seen[0].reply.lines() == [
+      "No more geese will fit in the coat.",
+      "That rules out the visit to Sybil, so none of these was made.",
+    ]
+
+    expect seen[1].reply.contains("TWELVE")
+    expect seen[2].reply == "You have only 1 visit left today, so none of these was made."
+    expect seen[2].prompt == "Day 2, 1 visit left. What now, Gossip?"
+  })
+}
+
 // What to type, and all that the program should then print. It's worked out on a game of its own,
 // which only ever hears of the legal visits.
 type Script {
@@ -491,8 +618,7 @@ fn Script.rehearse_step(edit self, prefix: Str) -> Step {
       :correct(sent) => "c {sent.listener.name} {sent.version.geese}"
     }
 
-    is_default =
-      commands.parse(short) is :act(:visit(who, errand)) and errand.visit_to(who, @game) == visit
+    is_default = visit_for(short, @game) == visit
     @answer(prefix + if is_default { short } else { commands.spell(visit) })
     @pay(visit)
   } else {

@@ -7,6 +7,7 @@ import ./game { Game, Role, Visit }
 import ./narration
 import ./opponent { Level }
 import ./rehearsal { Rehearsal, Step }
+import ./round { Round }
 import ./town_map
 
 const votes_are_in = "The votes are in. Type back, keep or drop."
@@ -55,7 +56,10 @@ fn player_turn(edit game: Game, edit input: io.Reader) {
   Console.print(advice.situation(game))
   while game.visits_left() > 0 {
     match ask_command(edit input, prompt(game)) {
-      :act(:visit(who, errand)) => Console.print(attempt(edit game, errand.visit_to(who, game)))
+      :act(:visits(round)) => {
+        visits = plan_round(game, round) else continue
+        for visit in visits { pay(edit game, visit) }
+      }
       :act(:end) => return
       :query(query) => Console.print(advice.answer(game, query))
       :rehearse(first) => {
@@ -63,7 +67,7 @@ fn player_turn(edit game: Game, edit input: io.Reader) {
         kept = rehearse(game, rehearsal, edit input)
         for step in kept {
           match step {
-            :visit(visit) => Console.print(attempt(edit game, visit))
+            :visit(visit) => pay(edit game, visit)
             :end => return
           }
         }
@@ -80,12 +84,22 @@ fn prompt(game: Game) -> Text {
   "Day {game.day}, {visits} left. What now, {game.turn.title}?"
 }
 
-fn attempt(edit game: Game, visit: Visit) -> Text {
-  game.visit(visit) catch refusal { return advice.explain(game, refusal) }
-  narration.visit(game, visit)
+// Says why, and returns none, if any of the visits can't be made.
+fn plan_round(game: Game, round: Round) -> List<Visit>? {
+  visits = round.plan(game) catch refused {
+    Console.print(advice.explain_round(game, round, refused))
+    return none
+  }
+
+  visits
 }
 
-// Says why, and returns none, if the first step can't be taken.
+fn pay(edit game: Game, visit: Visit) {
+  game.visit(visit) catch _ { panic("each visit has been tried on a copy of this game") }
+  Console.print(narration.visit(game, visit))
+}
+
+// Says why, and returns none, if the first action is refused.
 fn start_rehearsal(real: Game, first: Action?) -> Rehearsal? {
   var rehearsal = Rehearsal.new(real)
   action = first else return rehearsal
@@ -122,26 +136,31 @@ fn rehearse(real: Game, take rehearsal: Rehearsal, edit input: io.Reader) -> Lis
   }
 }
 
-// Says why, and returns false, if the step can't be taken.
+// Says why, and returns false, if any of the action's steps can't be taken. Then none of them is.
 fn rehearse_action(edit rehearsal: Rehearsal, action: Action) -> Bool {
   if rehearsal.game.is_over() {
     Console.print(votes_are_in)
     return false
   }
 
-  step: Step = match action {
-    :visit(who, errand) => :visit(errand.visit_to(who, rehearsal.game))
-    :end => :end
+  match action {
+    :visits(round) => {
+      visits = plan_round(rehearsal.game, round) else return false
+      for visit in visits { rehearse_step(edit rehearsal, :visit(visit)) }
+    }
+    :end => rehearse_step(edit rehearsal, :end)
   }
 
-  lines = rehearsal.take_step(step) catch refusal {
-    Console.print(advice.explain(rehearsal.game, refusal))
-    return false
+  true
+}
+
+fn rehearse_step(edit rehearsal: Rehearsal, step: Step) {
+  lines = rehearsal.take_step(step) catch _ {
+    panic("each visit has been tried on a copy of this rehearsal's game")
   }
 
   for line in lines { Console.print(line) }
   Console.print(advice.outlook(copy rehearsal.game))
-  true
 }
 
 fn computer_turn(edit game: Game, level: Level) {
@@ -151,13 +170,7 @@ fn computer_turn(edit game: Game, level: Level) {
   visits = opponent.plan(game, level)
   errand = if visits.is_empty() { "stays at home" } else { "goes visiting" }
   Console.print("\nThe {game.turn.title} {errand}.")
-  for visit in visits {
-    game.visit(visit) catch _ {
-      panic("the computer has tried its plan on a copy of this game")
-    }
-
-    Console.print(narration.visit(game, visit))
-  }
+  for visit in visits { pay(edit game, visit) }
 }
 
 // Repeats the question until the answer is a command.
