@@ -545,6 +545,56 @@ fn Script.pay(edit self, visit: Visit) {
   @print(narration.visit(@game, visit))
 }
 
+// A command with one name or more, and what its visits would do if they were typed one to a line.
+data DrawnRound {
+  verb: Text,
+  names: List<Text> = [],
+  ending: Text,
+  visits: List<Visit> = [],
+  after: Game,
+}
+
+fn DrawnRound.line(self) -> Text { "{@verb} {@names.join(" ")} {@ending}" }
+
+fn DrawnRound.next_visit(self, who: Resident) -> Visit {
+  visit_for("{@verb} {who.name} {@ending}", @after)
+}
+
+// Draws a command whose visits are all legal, or returns none if nobody can be visited.
+fn Script.draw_round(edit self) -> DrawnRound? {
+  example = commands.spell(try @rng.choice(@game.legal_visits()))
+  words = example.words().list()
+  required = if words[0] == "correct" { 3 } else { 2 }
+  ending = if @rng.below(2) == 0 { words[2..required] } else { words[2..] }
+  var round = DrawnRound { verb: words[0], ending: ending.join(" "), after: @game }
+  for _ in 0..2 + @rng.below(2) {
+    open = Resident.all.filter(who => round.after.refusal(round.next_visit(who)) is none)
+    who = @rng.choice(open) else break
+    visit = round.next_visit(who)
+    round.after.visit(visit)
+    round.visits.push(visit)
+    round.names.push(who.name.first_bytes(1 + @rng.below(5)))
+  }
+
+  round
+}
+
+// Types legal visits and then one that isn't, all in one command.
+fn Script.overreach(edit self) {
+  var round = @draw_round() else return
+  who = Resident.all[@rng.below(25)]
+  refusal = round.after.refusal(round.next_visit(who)) else return
+  round.names.push(who.name)
+  @answer(round.line())
+  if round.names.size > @game.visits_left() {
+    left = @game.visits_left().with_noun("visit", "visits")
+    @print("You have only {left} left today, so none of these was made.")
+  } else {
+    @print(advice.explain(round.after, refusal))
+    @print("That rules out the visit to {who.title}, so none of these was made.")
+  }
+}
+
 // Types a line that should cost nothing.
 fn Script.dawdle(edit self) {
   who = Resident.all[@rng.below(25)]
@@ -625,10 +675,26 @@ fn Script.rehearse_step(edit self, prefix: Str) -> Step {
     @answer("{prefix}end")
   }
 
-  if choice is none or @game.visits_left() == 0 { @end_turn() }
+  step: Step = if choice is some(visit) { :visit(visit) } else { :end }
+  @finish_step(step)
+  step
+}
+
+fn Script.rehearse_round(edit self, prefix: Str) -> List<Step> {
+  round = @draw_round() else return [@rehearse_step(prefix)]
+  @answer(prefix + round.line())
+  for visit in round.visits {
+    @pay(visit)
+    @finish_step(:visit(visit))
+  }
+
+  round.visits.map(visit => Step.visit(visit))
+}
+
+fn Script.finish_step(edit self, step: Step) {
+  if step == :end or @game.visits_left() == 0 { @end_turn() }
   if @game.day == 8 { @end_turn() }
   @print_forecast_ending()
-  if choice is some(visit) { :visit(visit) } else { :end }
 }
 
 fn Script.print_forecast_ending(edit self) {
@@ -650,10 +716,15 @@ fn replayed(take game: Game, steps: [Step]) -> Game {
 fn Script.rehearse(edit self) -> List<Step> {
   real = copy @game
   var steps = List<Step>()
-  if @rng.below(2) == 0 { @answer("try") } else { steps.push(@rehearse_step("try ")) }
+  match @rng.below(3) {
+    0 => @answer("try")
+    1 => steps.push(@rehearse_step("try "))
+    else => steps += @rehearse_round("try ")
+  }
+
   @set_aside = real
   for _ in 0..@rng.below(12) {
-    match @rng.below(10) {
+    match @rng.below(12) {
       0 => {
         @answer("try")
         steps.clear()
@@ -666,6 +737,8 @@ fn Script.rehearse(edit self) -> List<Step> {
         if undone is none { @print("Nothing to take back.") } else { @print_forecast_ending() }
       }
       3..=7 if not @game.is_over() => steps.push(@rehearse_step(""))
+      8 if not @game.is_over() => steps += @rehearse_round("")
+      9 => @overreach()
       else => @dawdle()
     }
   }
@@ -705,6 +778,13 @@ fn Script.player_turn(edit self) {
     if @may_rehearse and @rng.below(2) == 0 {
       steps = @rehearse()
       if @keep(steps) { return }
+      continue
+    }
+
+    if @rng.below(3) == 0 { @overreach() }
+    if @rng.below(3) == 0 and @draw_round() is some(round) {
+      @answer(round.line())
+      for visit in round.visits { @pay(visit) }
       continue
     }
 

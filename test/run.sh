@@ -58,3 +58,12 @@ test "$(grep -c 'Day 1, 2 visits left' out)" = 100003
 test "$(grep -c '^Only a visit or end can follow try' out)" = 1
 test "$(grep -c '^Believers at the vote' out)" = 20000
 test "$(grep -c '^Day 1, 2 visits left' out)" = 3
+
+# A command with a million names is refused as a whole, though its first two visits could be made.
+{
+  printf 'embellish '
+  yes basil | head -n 1000000 | tr '\n' ' '
+  echo
+} | "$PROGRAM" gossip --town 8 > out
+test "$(grep -c '^You have only 2 visits left today' out)" = 1
+test "$(grep -c '^Day 1, 2 visits left' out)" = 2
