@@ -26,20 +26,24 @@ fn briefing(role: Role) -> Text {
   match role {
     :gossip => """
       You are the Gossip, with {role.visits_per_day} visits each morning.
-        tell NAME [GEESE]   have a believing friend tell NAME now. You count as one
+        tell NAME... [GEESE]
+                            have a believing friend tell NAME now. You count as one
                             more friend
-        embellish NAME      start a new version with a believer
+        embellish NAME...   start a new version with a believer
       """
     :clerk => """
       You are the Clerk, with {role.visits_per_day} visits each afternoon.
-        correct NAME GEESE  send a correction, to cure NAME or forewarn them. They
+        correct NAME... GEESE [via NAME]
+                            send a correction, to cure NAME or forewarn them. They
                             must trust you (*), or have a friend who holds the same
-                            correction. Add "via FRIEND" to choose the messenger
+                            correction. Add "via NAME" to choose the messenger
       """
   }
 }
 
 const free_commands = """
+  NAME... is one name or more, separated by spaces. Each is a visit, in the
+  order typed. If any of them can't be made, none is.
   A first letter will do for a name. These don't use a visit:
     moves               list the visits you could make
     forecast            see how the story would spread if nobody interfered

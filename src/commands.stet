@@ -16,9 +16,9 @@ pub table Mistake  | message: Str {
   unknown_command  | "That isn't a command. Type help to see them."
   unknown_resident | "Nobody of that name lives here. A first letter will do."
   unknown_version  | "Name a version by its number of geese, such as 3."
-  bad_tell         | "Type: tell NAME [GEESE], as in: tell agnes"
-  bad_embellish    | "Type: embellish NAME, as in: embellish agnes"
-  bad_correct      | "Type: correct NAME GEESE [via NAME], as in: correct agnes 3"
+  bad_tell         | "Type: tell NAME... [GEESE], as in: tell agnes"
+  bad_embellish    | "Type: embellish NAME..., as in: embellish agnes"
+  bad_correct      | "Type: correct NAME... GEESE [via NAME], as in: correct agnes 3"
   bad_who          | "Type: who NAME, as in: who agnes"
   not_a_step       | "Only a visit or end can follow try."
 }

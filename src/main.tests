@@ -514,6 +514,19 @@ test "a command can't use more visits or embellishments than are left" with scen
   })
 }
 
+test "the help and the reminders show that a command takes several names" with scenarios {
+  (seat, form) = each(
+    ("gossip", "tell NAME... [GEESE]"),
+    ("gossip", "embellish NAME..."),
+    ("clerk", "correct NAME... GEESE [via NAME]"),
+  )
+
+  with_tool(() => {
+    seen = exchanges("{seat} --town 8", [], ["help", form.cut(' ').0])
+    expect seen[0].reply.contains("\n  {form}") and seen[1].reply.starts_with("Type: {form}, as in")
+  })
+}
+
 // What to type, and all that the program should then print. It's worked out on a game of its own,
 // which only ever hears of the legal visits.
 type Script {
