@@ -1,6 +1,6 @@
 // The visits that a command asks for, and how the game fills in what it leaves out.
 import ./cascade
-import ./game { Game, Refusal, Visit }
+import ./game { Game, Refusal, Visit, spent }
 import ./post { Correction, Messenger }
 import ./story { Version }
 import ./town { Resident }
@@ -14,13 +14,75 @@ pub data Round { residents: List<Resident>, errand: Errand }
 // A round's first visit that can't be made, and the game as the earlier ones would leave it.
 pub data Refused { who: Resident, reason: Refusal, trial: Game }
 
+// The game once these residents have been visited one to a line, or none if a visit is refused.
+spec fn one_to_a_line(game: Game, errand: Errand, residents: [Resident]) -> Game? {
+  last = residents.last() else return game
+  after_line(try one_to_a_line(game, errand, residents[..residents.size - 1]), errand, last)
+}
+
+// This is only for claims.
+fn after_line(take game: Game, errand: Errand, who: Resident) -> Game? {
+  game.visit(errand.visit_to(who, game)) catch _ { return none }
+  game
+}
+
+proof fn stays_refused(game: Game, errand: Errand, residents: [Resident], count: Int) {
+  require 0 <= count <= residents.size
+  require one_to_a_line(game, errand, residents[..count]) is none
+  claim one_to_a_line(game, errand, residents) is none
+
+  if count < residents.size {
+    stays_refused(game, errand, residents[..residents.size - 1], count)
+  }
+}
+
+// The visit is to the person named, with any version and messenger that were named.
+spec fn is_as_asked(visit: Visit, errand: Errand, who: Resident) -> Bool {
+  match errand {
+    :tell(version) =>
+      visit is :tell(listener, told) and listener == who and (version is none or version == told)
+    :embellish => visit == :embellish(who)
+    :correct(version, via) => visit is :correct(sent)
+      and sent.listener == who
+      and sent.version == version
+      and (via is none or via == sent.messenger)
+  }
+}
+
 // Tries the whole round on a copy of the game, so that each visit sees what the earlier ones did,
 // and a round that's refused partway costs nothing.
 pub fn Round.plan(self, game: Game) -> List<Visit> {
+  claim fails == (one_to_a_line(game, @errand, @residents) is none)
+  claim if succeeds { result.size == @residents.size }
+  claim if succeeds {
+    every at, who in @residents {
+      one_to_a_line(game, @errand, @residents[..at]) is some(before)
+        and result[at] == @errand.visit_to(who, before)
+        and before.refusal(result[at]) is none
+    }
+  }
+
+  // The player never pays for a visit that they didn't ask for, or borrows one from a later turn.
+  claim if succeeds {
+    every at, who in @residents { is_as_asked(result[at], @errand, who) }
+  }
+
+  claim if succeeds { result.size <= game.visits_left() }
+
   var trial = copy game, visits = List<Visit>()
-  for who in @residents {
+  for done, who in @residents {
+    invariant one_to_a_line(game, @errand, @residents[..done]) == trial
+    invariant visits.size == done and trial.day == game.day and trial.turn == game.turn
+    invariant spent(trial.diary, game.day, game.turn)
+      == spent(game.diary, game.day, game.turn) + done
+    invariant done == 0 or game.day <= 7
+
     visit = @errand.visit_to(who, trial)
-    trial.visit(visit) catch reason { fail Refused { who, reason, trial } }
+    trial.visit(visit) catch reason {
+      proof stays_refused(game, @errand, @residents, done + 1)
+      fail Refused { who, reason, trial }
+    }
+
     visits.push(visit)
   }
 
