@@ -1,10 +1,7 @@
 # Notes
 
 ## Open questions
-1. If one of a command's visits would be refused, should the others still be made? Typed one to a
-   line they would be, but rule 7 says that a refused command costs nothing. So for now none is made.
-2. What if a command names more people than there are visits left? Typed one to a line, the extra
-   names would fall in a later turn, which I haven't seen yet. For now the whole command is refused.
+None.
 
 ## Rules that must always hold
 1. Each resident holds exactly one belief at a time: the last one they were talked into.
@@ -24,6 +21,8 @@
 11. `back` restores exactly what was there before the step, and never takes back anything real.
 12. Visits made by one command have just the effect that they'd have had one to a line, with the same
     versions, tellers and messengers, and the same reply from the computer.
+13. If one of a command's visits would be refused, or it names more people than there are visits
+    left, none is made.
 
 ## Other rules
 - Everyone starts out unconvinced, which needs no source, except three who read the Bugle.
