@@ -527,6 +527,41 @@ test "the help and the reminders show that a command takes several names" with s
   })
 }
 
+test "a refusal doesn't recommend a messenger who'll be turned in the night" with scenarios {
+  lines: List<Str> = [
+    "correct clara 3 via clerk",
+    "correct clara 3 via basil",
+    "correct henry 3 via irene",
+    "correct clara 3",
+  ]
+
+  with_tool(() => {
+    seen = exchanges("clerk --town 5", ["correct digby 3", "end"], lines)
+    expect seen[0].reply
+      == "Clara doesn't trust the Clerk. Digby could carry it, but it would get lost."
+    expect seen[1].reply
+      == "Basil doesn't hold that correction. Digby could carry it, but it would get\nlost."
+    expect seen[2].reply.ends_with("Try the Clerk.")
+    expect seen[2].prompt == "Day 2, 3 visits left. What now, Clerk?"
+    expect unwrapped(seen[3].reply)
+      == "- A correction sets out for Clara the chemist, carried by Digby: "
+        + `"The mayor is not 3 geese."`
+  })
+}
+
+test "a messenger is recommended or not for the game that the command is played on" with scenarios {
+  line = "correct kitty 3 via clerk"
+  with_tool(() => {
+    seen = on_day_2([line, "try correct lloyd 4", line, "try {line}", "drop", line])
+    for at in [0, 3, 5] {
+      expect seen[at].reply == "Kitty doesn't trust the Clerk. Try Lloyd."
+    }
+
+    expect seen[2].reply
+      == "Kitty doesn't trust the Clerk. Lloyd could carry it, but it would get lost."
+  })
+}
+
 // What to type, and all that the program should then print. It's worked out on a game of its own,
 // which only ever hears of the legal visits.
 type Script {
