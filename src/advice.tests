@@ -1,3 +1,4 @@
+import random
 import ./fixtures { clerk_decisions, forked_town, lane, random_campaign, unwrapped, visit_for }
 import ./game { Visit }
 import ./town { Town }
@@ -216,6 +217,41 @@ test "if any messenger would get through, so does the one that the game picks or
       refusal = unwrapped(objection(game, "{line} via {sent.listener.name}"))
       expect refusal.cut_text("Try ").1 is some(suggested)
         and report.contains("from {suggested.trim_suffix(".")}")
+    }
+  }
+}
+
+// What the player is told if this command is refused.
+fn refusal_of(game: Game, line: Str) -> Text? {
+  :act(:visits(round)) = commands.parse(line) else panic("that isn't a visit")
+  _ = round.plan(game) catch refused { return explain_round(game, round, refused) }
+  none
+}
+
+test "a refusal says to try a messenger just when they'd get through, and else warns of them" (
+  number: Int,
+) {
+  var rng = random.new(number)
+  for game in clerk_decisions(number) {
+    sendable = game.legal_visits().filter_map(visit => if visit is :correct(sent) {
+      (sent.listener, sent.version)
+    } else {
+      none
+    })
+
+    for (listener, version) in Set.of(sendable) {
+      // A friend may not hold the correction, the Clerk may not be trusted, and nobody can be their
+      // own messenger.
+      friends = game.town.character(listener).friends.map(friend => "{friend.name}")
+      vias: List<Text> = friends + ["clerk", listener.name]
+      line = "correct {listener.name} {version.geese}"
+      refusal = refusal_of(game, "{line} via {vias[rng.below(vias.size)]}") else continue
+
+      :correct(sent) = visit_for(line, game) else panic("that's a correction")
+      name = messenger_name(sent.messenger)
+      is_lost = noon_report(game, "{line} via {name}").contains("never hears")
+      advice = if is_lost { "{name} could carry it, but it would get lost." } else { "Try {name}." }
+      expect unwrapped(refusal).cut_text(". ").1 == advice
     }
   }
 }
