@@ -23,6 +23,8 @@ None.
     versions, tellers and messengers, and the same reply from the computer.
 13. If one of a command's visits would be refused, or it names more people than there are visits
     left, none is made.
+14. A refusal never says "Try" of a messenger who would lose the correction if nobody paid another
+    visit.
 
 ## Other rules
 - Everyone starts out unconvinced, which needs no source, except three who read the Bugle.
@@ -48,6 +50,8 @@ None.
   alphabet who believes it.
 - With no `via`, `correct` uses the Clerk if they're trusted. Otherwise it uses the first friend in
   the alphabet who would get through if nobody paid another visit, or else the first who's willing.
+- A refusal that's about the messenger names the one whom `correct` would pick. If the correction
+  would get lost with them, it says so. Sending it anyway brings no warning.
 - A refused command with several names gives the reason for the first visit that can't be made, as
   things would stand after the earlier ones. It says whose visit that is, and that none was made. If
   the visits would run out first, it says how many are left.

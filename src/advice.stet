@@ -134,7 +134,9 @@ fn tally(game: Game, who: Resident, version: Version) -> Text {
 
 fn alternatives(game: Game, sent: Correction) -> Text {
   if game.best_messenger(sent.listener, sent.version) is some(messenger) {
-    return "Try {messenger_name(messenger)}."
+    name = messenger_name(messenger)
+    is_lost = game.prospect(Correction { ..sent, messenger }) == :messenger_turned
+    return if is_lost { "{name} could carry it, but it would get lost." } else { "Try {name}." }
   }
 
   friends = names(game.town.character(sent.listener).friends)
