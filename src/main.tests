@@ -484,6 +484,7 @@ test "if any name is mistyped, refused or one too many, the command costs nothin
     (
       "correct jonah felix jonah 4",
       """
+        Suppose you had just visited Jonah and Felix.
         That correction is already on its way to Jonah.
         That rules out the visit to Jonah, so none of these was made.
         """,
@@ -504,6 +505,7 @@ test "a command can't use more visits or embellishments than are left" with scen
   with_tool(() => {
     seen = exchanges("gossip --town 8", ["em basil sybil"], ["em b s", "em b", "tell agnes felix"])
     expect seen[0].reply.lines() == [
+      "Suppose you had just visited Basil.",
       "No more geese will fit in the coat.",
       "That rules out the visit to Sybil, so none of these was made.",
     ]
@@ -559,6 +561,76 @@ test "a messenger is recommended or not for the game that the command is played 
 
     expect seen[2].reply
       == "Kitty doesn't trust the Clerk. Lloyd could carry it, but it would get lost."
+  })
+}
+
+test "a refusal doesn't hide the last embellishment" with scenarios {
+  with_tool(() => {
+    seen = exchanges("gossip --town 8", ["em b b"], ["em s x", "em s"])
+    expect seen[0].reply.lines() == [
+      "Suppose you had just visited Sybil.",
+      "No more geese will fit in the coat.",
+      "That rules out the visit to Xenia, so none of these was made.",
+    ]
+
+    expect unwrapped(seen[1].reply)
+      .contains(`takes Sybil aside. "It's worse than they printed. The mayor is TWELVE`)
+  })
+}
+
+test "a reason that needs the command's earlier visits begins by supposing them" with scenarios {
+  (seat, line, reply) = each(
+    (
+      "gossip",
+      "t a a",
+      """
+        Suppose you had just visited Agnes.
+        Agnes already believes in 3 geese, and will only listen to more.
+        That rules out the visit to Agnes, so none of these was made.
+        """,
+    ),
+    (
+      "clerk",
+      "correct olive agnes olive 3",
+      """
+        Suppose you had just visited Olive and Agnes.
+        That correction is already on its way to Olive.
+        That rules out the visit to Olive, so none of these was made.
+        """,
+    ),
+  )
+
+  with_tool(() => {
+    seen = exchanges("{seat} --town 8", [], [line, "try {line}", "try", line])
+    for at in [0, 1, 3] { expect seen[at].reply == reply }
+  })
+}
+
+test "a visit that would be refused alone, but in other words, supposes too" with scenarios {
+  with_tool(() => {
+    seen = exchanges("gossip --town 1", [], ["tell clara", "tell basil clara"])
+    expect seen[0].reply.starts_with("A nudge isn't enough") and seen[0].reply.contains(" 0 for")
+    expect seen[1].reply.starts_with("Suppose you had just visited Basil.\nA nudge isn't enough")
+    expect seen[1].reply.contains(" 1 for")
+  })
+}
+
+test "a reason that's true as things stand supposes nothing" with scenarios {
+  with_tool(() => {
+    seen =
+      exchanges("gossip --town 8", [], ["tell greta", "tell agnes greta", "tell agnes felix kitty"])
+    expect seen[1].reply
+      == "{seen[0].reply}\nThat rules out the visit to Greta, so none of these was made."
+    expect seen[2].reply == "You have only 2 visits left today, so none of these was made."
+  })
+}
+
+test "in a rehearsal, what a refusal supposes depends on the game that it's for" with scenarios {
+  line = "correct agnes olive 3"
+  with_tool(() => {
+    seen = exchanges("clerk --town 8", ["try c o 3"], [line, "try c o a o 3"])
+    expect seen[0].reply.starts_with("That correction is already on its way to Olive.\n")
+    expect seen[1].reply.starts_with("Suppose you had just visited Olive and Agnes.\n")
   })
 }
 
