@@ -1,6 +1,7 @@
 import random
 import ./fixtures { clerk_decisions, forked_town, lane, random_campaign, unwrapped, visit_for }
 import ./game { Visit }
+import ./post { Messenger }
 import ./town { Town }
 
 // Once Basil is convinced, the story runs on down the lane.
@@ -151,13 +152,17 @@ fn listing(game: Game, visit: Visit) -> (Text, Text) {
   }
 }
 
-test "the list of moves has each legal visit in its row, and no others" (number: Int) {
-  var turn_starts = random_campaign(number)
-  for edit game in turn_starts {
+fn turn_starts(number: Int) -> List<Game> {
+  var games = random_campaign(number)
+  for edit game in games {
     if not game.is_over() { _ = game.end_turn() }
   }
 
-  for game in turn_starts + clerk_decisions(number) {
+  games
+}
+
+test "the list of moves has each legal visit in its row, and no others" (number: Int) {
+  for game in turn_starts(number) + clerk_decisions(number) {
     var listed = Set<(Text, Text)>(), name_columns = Set<Int>(), form = ""
     for line in moves(game).lines() {
       expect line.size < 80
@@ -252,6 +257,94 @@ test "a refusal says to try a messenger just when they'd get through, and else w
       is_lost = noon_report(game, "{line} via {name}").contains("never hears")
       advice = if is_lost { "{name} could carry it, but it would get lost." } else { "Try {name}." }
       expect unwrapped(refusal).cut_text(". ").1 == advice
+    }
+  }
+}
+
+// The start of each reason that could truly be given for not visiting this resident.
+fn true_reasons(game: Game, who: Resident, version: Version?, via: Messenger) -> List<Text> {
+  name = who.title
+  belief = game.belief(who)
+  friends = game.town.character(who).friends
+  embellished = game.diary.count(entry => entry.visit is :embellish(_))
+  var facts: List<(Bool, Text)> = [
+    (embellished == 3, "No more geese will fit"),
+    (belief is not :believes(_), "{name} doesn't believe in any geese."),
+    (not post.is_trusted(game.town, who, via), "{name} doesn't trust {messenger_name(via)}."),
+  ]
+
+  for meant in Version.all.filter(any_version => version is none or version == any_version) {
+    is_sent = game.on_the_road.any(sent => sent.listener == who and sent.version == meant)
+    believing = friends.count(friend => game.belief(friend) == :believes(meant))
+    denying = friends.count(friend => game.belief(friend) == :denies(meant))
+    facts += [
+      (belief == :denies(meant), "{name} has had the correction to that version."),
+      (belief == :denies(meant), "{name} already holds that correction."),
+      (is_sent, "That correction is already on its way to {name}."),
+      (
+        via is :friend(carrier) and game.belief(carrier) != :denies(meant),
+        "{messenger_name(via)} doesn't hold that correction.",
+      ),
+      (
+        game.refusal(:tell(who, meant)) is not none,
+        "A nudge isn't enough for {name}. "
+          + "Friends on {meant.geese} geese: {believing} for, {denying} against,",
+      ),
+    ]
+  }
+
+  if belief is :believes(held) {
+    facts.push((true, "{name} already believes in {held.geese} geese,"))
+  }
+
+  facts.filter_map(((is_true, words)) => if is_true { words } else { none })
+}
+
+test "a refusal's reason is true as things stand, or after just the visits that it supposes" (
+  number: Int,
+) {
+  var rng = random.new(number)
+  for game in turn_starts(number) {
+    // The command is like some legal one, with or without its version or messenger.
+    example = commands.spell(rng.choice(game.legal_visits()) else continue)
+    words = example.words().list()
+    required = if words[0] == "correct" { 3 } else { 2 }
+    ending = (if rng.below(2) == 0 { words[2..required] } else { words[2..] }).join(" ")
+    :act(:visits(round)) = commands.parse("{words[0]} {words[1]} {ending}") else panic("a visit")
+    (version, via): (Version?, Messenger) = match round.errand {
+      :tell(named) => (named, :clerk)
+      :embellish => (none, :clerk)
+      :correct(named, messenger) => (named, messenger else :clerk)
+    }
+
+    var after = copy game, earlier = List<Resident>()
+    while after.visits_left() > 0 {
+      var open = List<Resident>()
+      for who in Resident.all {
+        alone = "{words[0]} {who.name} {ending}"
+        reason = refusal_of(after, alone) else {
+          open.push(who)
+          continue
+        }
+
+        expect true_reasons(after, who, version, via)
+          .any(start => unwrapped(reason).starts_with(start))
+        if earlier.is_empty() { continue }
+
+        typed = earlier.map(visited => "{visited.name}").join(" ")
+        supposition: Text = if refusal_of(game, alone) == reason {
+          ""
+        } else {
+          "Suppose you had just visited {names(earlier)}.\n"
+        }
+
+        expect refusal_of(game, "{words[0]} {typed} {who.name} {ending}")
+          == "{supposition}{reason}\nThat rules out the visit to {who.title}, so none of these was made."
+      }
+
+      next = rng.choice(open) else break
+      after.visit(visit_for("{words[0]} {next.name} {ending}", after))
+      earlier.push(next)
     }
   }
 }

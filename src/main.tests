@@ -670,6 +670,7 @@ data DrawnRound {
   verb: Text,
   names: List<Text> = [],
   ending: Text,
+  residents: List<Resident> = [],
   visits: List<Visit> = [],
   after: Game,
 }
@@ -692,6 +693,7 @@ fn Script.draw_round(edit self) -> DrawnRound? {
     who = @rng.choice(open) else break
     visit = round.next_visit(who)
     round.after.visit(visit)
+    round.residents.push(who)
     round.visits.push(visit)
     round.names.push(who.name.first_bytes(1 + @rng.below(5)))
   }
@@ -710,7 +712,13 @@ fn Script.overreach(edit self) {
     left = @game.visits_left().with_noun("visit", "visits")
     @print("You have only {left} left today, so none of these was made.")
   } else {
-    @print(advice.explain(round.after, refusal))
+    reason = advice.explain(round.after, refusal)
+    alone = @game.refusal(visit_for("{round.verb} {who.name} {round.ending}", @game))
+    if alone.map(objection => advice.explain(@game, objection)) != reason {
+      @print("Suppose you had just visited {prose.names(round.residents)}.")
+    }
+
+    @print(reason)
     @print("That rules out the visit to {who.title}, so none of these was made.")
   }
 }
