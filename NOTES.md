@@ -25,6 +25,8 @@ None.
     left, none is made.
 14. A refusal never says "Try" of a messenger who would lose the correction if nobody paid another
     visit.
+15. A refusal's reason is true of the game as it stands, unless it begins by saying which visits it
+    supposes.
 
 ## Other rules
 - Everyone starts out unconvinced, which needs no source, except three who read the Bugle.
@@ -53,8 +55,10 @@ None.
 - A refusal that's about the messenger names the one whom `correct` would pick. If the correction
   would get lost with them, it says so. Sending it anyway brings no warning.
 - A refused command with several names gives the reason for the first visit that can't be made, as
-  things would stand after the earlier ones. It says whose visit that is, and that none was made. If
-  the visits would run out first, it says how many are left.
+  things would stand after the earlier ones. It says whose visit that is, and that none was made. It
+  begins "Suppose you had just visited", with the earlier names in order, unless that visit alone
+  would be refused in the very same words. If the visits would run out first, it only says how many
+  are left.
 - A name that's typed twice is two visits, so `embellish basil basil` invents two versions.
 - The names end at a number or `via`, so `tell agnes three` is told that nobody has that name.
 - Thirteen believers, in any mix of versions, unseat the mayor.

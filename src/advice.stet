@@ -114,7 +114,8 @@ pub fn explain(game: Game, refusal: Refusal) -> Text {
   })
 }
 
-// The reason may speak of the round's earlier visits, so this adds that they weren't really made.
+// The reason is the one that holds after the round's earlier visits, which weren't really made. So
+// it supposes them, unless the visit alone would be refused in the very same words.
 pub fn explain_round(game: Game, round: Round, refused: Refused) -> Text {
   reason = explain(refused.trial, refused.reason)
   if round.residents.size == 1 { return reason }
@@ -123,7 +124,10 @@ pub fn explain_round(game: Game, round: Round, refused: Refused) -> Text {
     return "You have only {left} left today, so none of these was made."
   }
 
-  "{reason}\nThat rules out the visit to {refused.who.title}, so none of these was made."
+  reply = "{reason}\nThat rules out the visit to {refused.who.title}, so none of these was made."
+  alone = game.refusal(round.errand.visit_to(refused.who, game))
+  if alone is some(refusal) and explain(game, refusal) == reason { return reply }
+  "Suppose you had just visited {names(refused.earlier)}.\n{reply}"
 }
 
 fn tally(game: Game, who: Resident, version: Version) -> Text {

@@ -11,8 +11,9 @@ pub type Errand = tell(version: Version?) | embellish | correct(version: Version
 // One visit to each of these residents, in order.
 pub data Round { residents: List<Resident>, errand: Errand }
 
-// A round's first visit that can't be made, and the game as the earlier ones would leave it.
-pub data Refused { who: Resident, reason: Refusal, trial: Game }
+// A round's first visit that can't be made, who comes before it, and the game as those earlier
+// visits would leave it.
+pub data Refused { who: Resident, reason: Refusal, earlier: List<Resident>, trial: Game }
 
 // The game once these residents have been visited one to a line, or none if a visit is refused.
 spec fn one_to_a_line(game: Game, errand: Errand, residents: [Resident]) -> Game? {
@@ -80,7 +81,7 @@ pub fn Round.plan(self, game: Game) -> List<Visit> {
     visit = @errand.visit_to(who, trial)
     trial.visit(visit) catch reason {
       proof stays_refused(game, @errand, @residents, done + 1)
-      fail Refused { who, reason, trial }
+      fail Refused { who, reason, earlier: @residents[..done], trial }
     }
 
     visits.push(visit)
