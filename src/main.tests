@@ -202,6 +202,11 @@ fn Exchange.believers(self) -> Int? {
 
 const not_rehearsing = "You aren't rehearsing. Type try to start."
 const votes_are_in = "The votes are in. Type back, keep or drop."
+const no_such_name = "Nobody of that name lives here. A first letter will do."
+const not_all_names = """
+  Not all of those words are names. A first letter will do for a name.
+  Put only spaces between names, and give a version as a number, such as 3.
+  """
 
 const three_turn_plan: List<Str> = [
   "try", "correct olive 4", "correct jonah 4", "correct basil 3",
@@ -238,7 +243,7 @@ test "the player takes both sides of a rehearsal, through night and noon" with s
 test "a try that's mistyped, refused or not a step says why, and changes nothing" with scenarios {
   (line, reason) = each(
     ("try correct olive 5", "Nobody has said anything about 5 geese. Yet."),
-    ("try correct zelda 3", "Nobody of that name lives here. A first letter will do."),
+    ("try correct zelda 3", no_such_name),
     ("try map", "Only a visit or end can follow try."),
     ("try quit", "Only a visit or end can follow try."),
   )
@@ -476,7 +481,7 @@ test "each listener gets their own version, unless one is named" with scenarios 
 
 test "if any name is mistyped, refused or one too many, the command costs nothing" with scenarios {
   (line, reply) = each(
-    ("correct jonah zelda 4", "Nobody of that name lives here. A first letter will do."),
+    ("correct jonah zelda 4", not_all_names),
     (
       "correct jonah felix wilma digby 4",
       "You have only 3 visits left today, so none of these was made.",
@@ -631,6 +636,30 @@ test "in a rehearsal, what a refusal supposes depends on the game that it's for"
     seen = exchanges("clerk --town 8", ["try c o 3"], [line, "try c o a o 3"])
     expect seen[0].reply.starts_with("That correction is already on its way to Olive.\n")
     expect seen[1].reply.starts_with("Suppose you had just visited Olive and Agnes.\n")
+  })
+}
+
+test "a word that isn't a name is explained by where it stands, and costs nothing" with scenarios {
+  cases: List<(Str, Str)> = [
+    ("tell agnes four", not_all_names),
+    ("embellish basil, sybil", not_all_names),
+    ("correct olive and jonah 3", not_all_names),
+    ("correct olive, jonah 3", not_all_names),
+    ("try correct olive zed 3", not_all_names),
+    ("tell zed", no_such_name),
+    ("who zed", no_such_name),
+    ("correct olive jonah 3 via zed", no_such_name),
+    ("correct olive jonah three", "Name a version by its number of geese, such as 3."),
+  ]
+
+  arguments = "{each("gossip", "clerk")} --town 8"
+  with_tool(() => {
+    for start in ["map", "try"] {
+      seen = exchanges(arguments, [], [start] + cases.map(((line, _)) => line))
+      for at, (_, reply) in cases {
+        expect seen[at + 1].reply == reply and seen[at + 1].prompt == seen[0].prompt
+      }
+    }
   })
 }
 
