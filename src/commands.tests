@@ -74,6 +74,43 @@ fn mistake_in(line: Str) -> Mistake? {
   none
 }
 
+// What might be typed after a visit command's verb.
+table Piece    | typed: Str  | ends_names: Bool {
+  name         | "agnes"     | false
+  initial      | "b"         | false
+  stranger     | "zed"       | false
+  conjunction  | "and"       | false
+  spelled      | "four"      | false
+  comma        | "olive,"    | false
+  quoted       | `"olive"`   | false
+  ampersand    | "&"         | false
+  number       | "3"         | true
+  signed       | "+3"        | true
+  bad_number   | "7."        | true
+  via_friend   | "via basil" | true
+  via_stranger | "via zed"   | true
+}
+
+test "a bad name gets advice on lists just when it's among several words before a number or via" {
+  verb = each("tell", "embellish", "correct", "try correct")
+  var drafts: List<List<Piece>> = [[]], misjudged = List<Text>()
+  for _ in 0..4 {
+    drafts = drafts.flat_map(draft => Piece.all.map(piece => draft + [piece]))
+    for pieces in drafts {
+      line = "{verb} {pieces.map(piece => piece.typed).join(" ")}"
+      answer = mistake_in(line)?.message else continue
+      is_list_advice = answer.starts_with("Not all of those words are names.")
+      if not is_list_advice and not answer.starts_with("Nobody of that name") { continue }
+
+      leading = pieces[..pieces.find_where(piece => piece.ends_names) else pieces.size]
+      is_bad_list = leading.size > 1 and leading.any(piece => piece is not :name | :initial)
+      if is_list_advice != is_bad_list { misjudged.push(line) }
+    }
+  }
+
+  expect misjudged.first_items(3) == []
+}
+
 test "only a visit or end is a step" {
   expect parse("try em a") == :rehearse(visiting([:agnes], :embellish))
   expect parse("try end") == :rehearse(:end)
