@@ -1,7 +1,10 @@
 # Notes
 
 ## Open questions
-None.
+1. Should a lone `,` or `&` between names get the advice on listing names? A later word that doesn't
+   begin with a letter is read as the version. So `correct olive & jonah 3` is asked for a number of
+   geese, and `tell agnes & basil` is shown the command's form. Neither says that nobody has that
+   name, so for now they keep those answers.
 
 ## Rules that must always hold
 1. Each resident holds exactly one belief at a time: the last one they were talked into.
@@ -60,7 +63,9 @@ None.
   would be refused in the very same words. If the visits would run out first, it only says how many
   are left.
 - A name that's typed twice is two visits, so `embellish basil basil` invents two versions.
-- The names end at a number or `via`, so `tell agnes three` is told that nobody has that name.
+- The names end at a number or `via`. If there are several words before that, and the command is
+  turned down because one isn't a resident, as `tell agnes three` is, the answer says how to list
+  names and give a version. Any other unknown name is told that nobody has that name.
 - Thirteen believers, in any mix of versions, unseat the mayor.
 - `easy` looks no further than the next noon, so as the Gossip it never looks at a night. That's its
   handicap.

@@ -12,9 +12,15 @@ pub type Action = visits(Round) | end
 
 pub type Command = act(Action) | query(Query) | rehearse(first: Action?) | back | keep | drop | quit
 
+const list_advice = """
+  Not all of those words are names. A first letter will do for a name.
+  Put only spaces between names, and give a version as a number, such as 3.
+  """
+
 pub table Mistake  | message: Str {
   unknown_command  | "That isn't a command. Type help to see them."
   unknown_resident | "Nobody of that name lives here. A first letter will do."
+  not_all_names    | list_advice
   unknown_version  | "Name a version by its number of geese, such as 3."
   bad_tell         | "Type: tell NAME... [GEESE], as in: tell agnes"
   bad_embellish    | "Type: embellish NAME..., as in: embellish agnes"
@@ -59,14 +65,14 @@ fn parse_words(words: [Str]) -> Command {
 fn parse_tell(words: [Str]) -> Round {
   count = name_count(words)
   if count == 0 or words.size > count + 1 { fail Mistake.bad_tell }
-  residents = parse_residents(words[..count])
+  residents = parse_residents(words, count)
   version = words.get(count).map(geese => parse_version(geese))
   Round { residents, errand: :tell(version) }
 }
 
 fn parse_embellish(words: [Str]) -> Round {
   if words.is_empty() or name_count(words) < words.size { fail Mistake.bad_embellish }
-  Round { residents: parse_residents(words), errand: :embellish }
+  Round { residents: parse_residents(words, words.size), errand: :embellish }
 }
 
 fn parse_correct(words: [Str]) -> Round {
@@ -75,7 +81,7 @@ fn parse_correct(words: [Str]) -> Round {
 
   // With no number, the second word is taken for a bad one, as in "correct agnes three".
   if count == words.size or words[count] == "via" { count = 1 }
-  residents = parse_residents(words[..count])
+  residents = parse_residents(words, count)
   version = parse_version(words[count])
   messenger: Messenger? = match words[count + 1..] {
     [] => none
@@ -96,7 +102,19 @@ fn name_count(words: [Str]) -> Size {
   words.size
 }
 
-fn parse_residents(names: [Str]) -> List<Resident> { names.map(name => parse_resident(name)) }
+// Reads the first `count` words as names. If the player listed several words, a bad one needn't be
+// a name at all, as in "olive and jonah".
+fn parse_residents(words: [Str], count: Size) -> List<Resident> {
+  words[..count].map(name => parse_resident(name)) catch mistake {
+    listed = words.find_where(word => is_number(word) or word == "via") else words.size
+    fail if listed > 1 { Mistake.not_all_names } else { mistake }
+  }
+}
+
+// It may be signed or mistyped, like "+3" or "3,".
+fn is_number(word: Str) -> Bool {
+  not word[0].is_letter() and word.bytes.any(c => c.is_digit())
+}
 
 fn parse_resident(word: Str) -> Resident {
   Resident.all.first_where(who => who.name.starts_with(word)) else fail Mistake.unknown_resident

@@ -47,16 +47,18 @@ test "a visit command takes several names, in the order typed" {
 
 test "a mistake among several words is put down to the right one" {
   (line, mistake) = each(
-    ("tell agnes zelda", Mistake.unknown_resident),
-    ("tell agnes three", Mistake.unknown_resident),
-    ("tell agnes, basil", Mistake.unknown_resident),
+    ("tell agnes zelda", Mistake.not_all_names),
+    ("tell agnes three", Mistake.not_all_names),
+    ("tell agnes, basil", Mistake.not_all_names),
     ("tell 3 agnes", Mistake.unknown_resident),
     ("tell agnes basil 7", Mistake.unknown_version),
     ("tell agnes 3 basil", Mistake.bad_tell),
     ("tell agnes via basil", Mistake.bad_tell),
-    ("em agnes zelda", Mistake.unknown_resident),
+    ("em agnes zelda", Mistake.not_all_names),
     ("em agnes basil 4", Mistake.bad_embellish),
-    ("correct agnes zelda 3", Mistake.unknown_resident),
+    ("correct agnes zelda 3", Mistake.not_all_names),
+    ("correct agnes, basil", Mistake.not_all_names),
+    ("correct agnes & basil 3", Mistake.unknown_version),
     ("correct 3 agnes", Mistake.unknown_resident),
     ("correct agnes three", Mistake.unknown_version),
     ("correct agnes basil clara", Mistake.unknown_version),
