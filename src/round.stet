@@ -63,6 +63,16 @@ pub fn Round.plan(self, game: Game) -> List<Visit> {
     }
   }
 
+  // A refusal's reason is the one that would be given after just the visits that it lists, which
+  // are all of those that come before the refused one.
+  claim if fails Refused { who, reason, earlier, trial } {
+    earlier.size < @residents.size
+      and earlier == @residents[..earlier.size]
+      and who == @residents[earlier.size]
+      and one_to_a_line(game, @errand, earlier) == trial
+      and trial.refusal(@errand.visit_to(who, trial)) == reason
+  }
+
   // The player never pays for a visit that they didn't ask for, or borrows one from a later turn.
   claim if succeeds {
     every at, who in @residents { is_as_asked(result[at], @errand, who) }
