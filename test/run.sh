@@ -67,3 +67,12 @@ test "$(grep -c '^Day 1, 2 visits left' out)" = 3
 } | "$PROGRAM" gossip --town 8 > out
 test "$(grep -c '^You have only 2 visits left today' out)" = 1
 test "$(grep -c '^Day 1, 2 visits left' out)" = 2
+
+# One word that isn't a name is found among a million that are.
+{
+  printf 'embellish '
+  yes basil | head -n 1000000 | tr '\n' ' '
+  echo zed
+} | "$PROGRAM" gossip --town 8 > out
+test "$(grep -c '^Not all of those words are names' out)" = 1
+test "$(grep -c '^Day 1, 2 visits left' out)" = 2
