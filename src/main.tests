@@ -1,11 +1,12 @@
 // These tests run the real main on a simulated machine.
 import random { Rng }
-import server/scenarios { run_command }
+import server/scenarios { CommandResult, run_command }
 import ./advice
 import ./commands { Mistake }
 import ./election
 import ./fixtures { unwrapped, visit_for }
 import ./game { Visit }
+import ./playing { Exchange, Opening, clerk_day_1, clerk_day_2, easy_town_1, gossip_day_1 }
 import ./post { Correction }
 import ./prose
 import ./rehearsal { Step }
@@ -13,37 +14,28 @@ import ./story { Version }
 import ./town { Resident }
 import ./town_map
 
-fn with_tool(scene: fn()) { scenarios.run(main, autostart: false, scene) }
-
-// Plays in town 1, and returns the output as one line, so that wrapping doesn't matter.
-fn played(seat: Str, input: Str) -> Text {
-  ran = run_command("{seat} --town 1 --level easy".trim(), input: input)
-  expect ran.exit_code == 0 and ran.stderr == ""
-  expect ran.stdout.ends_with("\n") and ran.stdout.lines().all(line => line.size < 80)
-  ran.stdout.words().list().join(" ")
+// Only this file can name `main`. To play a game, see playing.tests.
+pub fn run_main(arguments: Str, input: Str = "") -> CommandResult {
+  var ran = CommandResult {}
+  scenarios.run(main, autostart: false, () => { ran = run_command(arguments, input: input) })
+  ran
 }
 
 test "a player who stays at home loses, in either role" with scenarios {
-  with_tool(() => {
-    expect played("gossip", "end\n".repeat(7)).contains("THE CLERK WINS")
-    expect played("clerk", "end\n".repeat(7)).contains("THE GOSSIP WINS")
-  })
+  expect easy_town_1("gossip").transcript(List.filled(7, "end")).contains("THE CLERK WINS")
+  expect easy_town_1("clerk").transcript(List.filled(7, "end")).contains("THE GOSSIP WINS")
 }
 
 test "the game asks for a role until it gets one" with scenarios {
-  with_tool(() => {
-    output = played("", "goose\n\n Clerk\r\n")
-    expect output.count("Who are you?") == 3 and output.contains("What now, Clerk?")
-    expect played("", "sip\ng\n").count("Who are you?") == 2
-    expect played("", "w\n").contains("WHO BELIEVES WHAT")
-  })
+  output = easy_town_1("").transcript(["goose", "", " Clerk\r"])
+  expect output.count("Who are you?") == 3 and output.contains("What now, Clerk?")
+  expect easy_town_1("").transcript(["sip", "g"]).count("Who are you?") == 2
+  expect easy_town_1("").transcript(["w"]).contains("WHO BELIEVES WHAT")
 }
 
 test "the turn ends when the visits are spent" with scenarios {
-  with_tool(() => {
-    output = played("gossip", "tell basil\nembellish basil\n")
-    expect output.contains("Day 1, 1 visit left") and output.contains("Day 2, 2 visits left")
-  })
+  output = easy_town_1("gossip").transcript(["tell basil", "embellish basil"])
+  expect output.contains("Day 1, 1 visit left") and output.contains("Day 2, 2 visits left")
 }
 
 test "a mistake is explained, and costs nothing" with scenarios {
@@ -58,102 +50,75 @@ test "a mistake is explained, and costs nothing" with scenarios {
     ("clerk", "correct clara 3 via basil", "Basil doesn't hold that correction. Try the Clerk."),
   )
 
-  with_tool(() => {
-    output = played(seat, "{line}\n")
-    allowance = if seat == "gossip" { 2 } else { 3 }
-    expect output.contains(reply) and output.count("Day 1, {allowance} visits left") == 2
-  })
+  output = unwrapped(easy_town_1(seat).transcript([line]))
+  allowance = if seat == "gossip" { 2 } else { 3 }
+  expect output.contains(reply) and output.count("Day 1, {allowance} visits left") == 2
 }
 
 test "quit or the end of input leaves with no election" with scenarios {
-  with_tool(() => {
-    for seat in ["", "clerk"] {
-      for input in ["", "quit\n"] { expect played(seat, input).ends_with("Something honks.") }
-    }
-  })
+  opening = easy_town_1(each("", "clerk"))
+  expect opening.transcript([]).ends_with("Something honks.\n")
+  expect opening.transcript(["quit"]).ends_with("Something honks.\n")
 }
 
 test "a wrong argument exits with 2" with scenarios {
-  with_tool(() => {
-    for arguments in ["mayor", "--town geese", "--level fowl"] {
-      expect run_command(arguments).exit_code == 2
-    }
-  })
+  for arguments in ["mayor", "--town geese", "--level fowl"] {
+    expect run_main(arguments).exit_code == 2
+  }
 }
 
 test "asking for advice costs nothing" with scenarios {
-  with_tool(() => {
-    output = played("gossip", "map\nmoves\nforecast\nwho a\nhint\nhelp\n")
-    expect output.count("Day 1, 2 visits left") == 7 and not output.contains("isn't a command")
-  })
-}
-
-// Plays the Clerk in town 8, sends "not 3" to Lloyd, Olive and Agnes on day 1, and types these
-// lines from day 2 on. Returns what's printed between the last two prompts.
-fn reply_in_town_8(lines: Str) -> Text {
-  input = "correct lloyd 3\ncorrect olive 3\ncorrect agnes 3\n{lines}"
-  ran = run_command("clerk --town 8", input: input)
-  expect ran.exit_code == 0 and ran.stderr == ""
-  replies = ran.stdout.split_text("What now, Clerk?\n").list()
-  replies[replies.size - 2].cut_text("\n\nDay ").0
+  output = easy_town_1("gossip").transcript(["map", "moves", "forecast", "who a", "hint", "help"])
+  expect output.count("Day 1, 2 visits left") == 7 and not output.contains("isn't a command")
 }
 
 test "the bulletin tells a forewarning from a correction that pushes out another" with scenarios {
-  with_tool(() => {
-    expect reply_in_town_8("").contains(`Lloyd hears "not 3" from the Clerk, and is forewarned.`)
+  day_2 = clerk_day_1.play(["correct lloyd 3", "correct olive 3", "correct agnes 3"])[2].reply
+  expect day_2.contains(`Lloyd hears "not 3" from the Clerk, and is forewarned.`)
 
-    day_3 = reply_in_town_8("correct lloyd 4\nend\n")
-    expect day_3.contains(`Lloyd hears "not 4" from the Clerk, and forgets "not 3".`)
-    expect day_3.contains("Believers: 11 ")
-    expect day_3.contains(
-      "  Kitty:2  ------ Lloyd:2* ------ Mabel:2* ------ Nigel:3         Olive:1*\n"
-        + "  3 GEESE     .-' (not 4) "
-    )
-  })
+  day_3 = clerk_day_2.play(["correct lloyd 4", "end"])[1].reply
+  expect day_3.contains(`Lloyd hears "not 4" from the Clerk, and forgets "not 3".`)
+  expect day_3.contains("Believers: 11 ")
+  expect day_3.contains(
+    "  Kitty:2  ------ Lloyd:2* ------ Mabel:2* ------ Nigel:3         Olive:1*\n"
+      + "  3 GEESE     .-' (not 4) "
+  )
 }
 
 test "moves lists the corrections that replace another apart from forewarnings" with scenarios {
-  with_tool(() => {
-    expect reply_in_town_8("moves\n").lines() == [
-      "  correct NAME 3 (cures)            Basil, Felix, Kitty and Wilma",
-      "  correct NAME 3 (forewarns)        Digby, Edith, Henry, Mabel, Percy and",
-      "                                    Quinn",
-      "  correct NAME 3 (misses)           Jonah and Olive",
-      "  correct NAME 4 (cures)            Jonah and Olive",
-      "  correct NAME 4 (forewarns)        Digby, Edith, Henry and Mabel",
-      "  correct NAME 4 (misses)           Felix and Wilma",
-      "  correct NAME 4 (replaces not 3)   Agnes and Lloyd",
-    ]
-  })
+  expect clerk_day_2.play(["moves"])[0].reply.lines() == [
+    "  correct NAME 3 (cures)            Basil, Felix, Kitty and Wilma",
+    "  correct NAME 3 (forewarns)        Digby, Edith, Henry, Mabel, Percy and",
+    "                                    Quinn",
+    "  correct NAME 3 (misses)           Jonah and Olive",
+    "  correct NAME 4 (cures)            Jonah and Olive",
+    "  correct NAME 4 (forewarns)        Digby, Edith, Henry and Mabel",
+    "  correct NAME 4 (misses)           Felix and Wilma",
+    "  correct NAME 4 (replaces not 3)   Agnes and Lloyd",
+  ]
 }
 
 test "a correction replaces one that arrives earlier the same noon" with scenarios {
-  with_tool(() => {
-    listed = reply_in_town_8("correct felix 3\nmoves\n")
-    expect listed.lines().has("  correct NAME 4 (replaces not 3)   Agnes, Felix and Lloyd")
-    expect listed.lines().has("  correct NAME 4 (misses)           Wilma")
-  })
+  listed = clerk_day_2.play(["correct felix 3", "moves"])[1].reply
+  expect listed.lines().has("  correct NAME 4 (replaces not 3)   Agnes, Felix and Lloyd")
+  expect listed.lines().has("  correct NAME 4 (misses)           Wilma")
 }
 
 test "a correction doesn't replace one that's lost in the night" with scenarios {
-  with_tool(() => {
-    listed = reply_in_town_8("correct lloyd 4\nend\nmoves\n")
-    expect listed.lines().has("  correct NAME 3 (cures)            Basil, Felix and Lloyd")
-    expect listed.lines().has("  correct NAME 4 (replaces not 3)   Agnes")
-    expect not listed.contains("replaces not 4")
-  })
+  listed = clerk_day_2.play(["correct lloyd 4", "end", "moves"])[2].reply
+  expect listed.lines().has("  correct NAME 3 (cures)            Basil, Felix and Lloyd")
+  expect listed.lines().has("  correct NAME 4 (replaces not 3)   Agnes")
+  expect not listed.contains("replaces not 4")
 }
 
 test "both roles are told what pushes a correction out, at the start and by help" with scenarios {
   seat = each("gossip", "clerk")
-  with_tool(() => {
-    output = played(seat, "help\n")
-    rule = "People hold one thing at a time, so a new correction or a new version pushes out "
-      + "the old correction."
-    expect output.count(rule) == 2
-    expect output.count(`"not 3" won't cure a believer in 4`) == 2
-    expect not output.contains("does nothing")
-  })
+  output = unwrapped(easy_town_1(seat).transcript(["help"]))
+  rule = "People hold one thing at a time, so a new correction or a new version pushes out "
+    + "the old correction."
+  expect output.count(rule) == 2
+  expect output.count(`"not 3" won't cure a believer in 4`) == 2
+  expect not output.contains("does nothing")
 }
 
 test "the result counts the votes for the mayor, and those against her" with scenarios {
@@ -162,42 +127,7 @@ test "the result counts the votes for the mayor, and those against her" with sce
     (1, "Votes for the mayor: 13. Votes against her: 12.\n\nTHE CLERK WINS."),
   )
 
-  with_tool(() => {
-    expect run_command("watch --town {number}").stdout.contains(ending)
-  })
-}
-
-// What a line printed, and the prompt that came next.
-data Exchange { reply: Text, prompt: Text }
-
-// Types the setup and then the lines, and returns an exchange for each of the lines.
-fn exchanges(arguments: Str, setup: [Str], lines: [Str]) -> List<Exchange> {
-  ran = run_command(arguments, input: "{(setup + lines).join("\n")}\n")
-  expect ran.exit_code == 0 and ran.stderr == ""
-  var found = List<Exchange>(), reply = List<Text>()
-  for line in ran.stdout.lines() {
-    expect line.size < 80
-    if line.contains("What now") {
-      found.push(Exchange { reply: reply.join("\n").trim_suffix("\n"), prompt: line })
-      reply.clear()
-    } else {
-      reply.push(line)
-    }
-  }
-
-  expect found.size == 1 + setup.size + lines.size
-  found.last_items(lines.size)
-}
-
-const day_1: List<Str> = ["correct lloyd 3", "correct olive 3", "correct agnes 3"]
-
-// Plays the Clerk in town 8, from day 2.
-fn on_day_2(lines: List<Str>) -> List<Exchange> { exchanges("clerk --town 8", day_1, lines) }
-
-// The count in the forecast's last line, if the reply ends with that.
-fn Exchange.believers(self) -> Int? {
-  rest = try @reply.lines().last()?.strip_prefix("Believers at the vote: ")
-  rest.cut('.').0.to_int()
+  expect Opening { arguments: "watch --town {number}" }.transcript([]).contains(ending)
 }
 
 const not_rehearsing = "You aren't rehearsing. Type try to start."
@@ -214,30 +144,27 @@ const three_turn_plan: List<Str> = [
 ]
 
 test "try compares visits, and drop leaves the real game as it was" with scenarios {
-  with_tool(() => {
-    seen = on_day_2(["map", "try correct lloyd 4", "try c o 4", "map", "drop", "forecast", "drop"])
-    expect seen[1].reply.ends_with("\nBelievers at the vote: 14. The Gossip would win.")
-    expect seen[2].reply.ends_with("\nBelievers at the vote: 8. The Clerk would win.")
-    expect seen[2].prompt == "Rehearsal. Day 2, 2 visits left. What now, Clerk?"
-    expect seen[3].reply.ends_with(`On the road: "not 4" to Olive via the Clerk.`)
-    expect seen[4] == seen[0] and not seen[4].reply.contains("On the road")
-    expect seen[4].prompt == "Day 2, 3 visits left. What now, Clerk?"
-    expect seen[5].believers() == 10 and seen[6].reply == not_rehearsing
-  })
+  seen =
+    clerk_day_2.play(["map", "try correct lloyd 4", "try c o 4", "map", "drop", "forecast", "drop"])
+  expect seen[1].reply.ends_with("\nBelievers at the vote: 14. The Gossip would win.")
+  expect seen[2].reply.ends_with("\nBelievers at the vote: 8. The Clerk would win.")
+  expect seen[2].prompt == "Rehearsal. Day 2, 2 visits left. What now, Clerk?"
+  expect seen[3].reply.ends_with(`On the road: "not 4" to Olive via the Clerk.`)
+  expect seen[4] == seen[0] and not seen[4].reply.contains("On the road")
+  expect seen[4].prompt == "Day 2, 3 visits left. What now, Clerk?"
+  expect seen[5].believers() == 10 and seen[6].reply == not_rehearsing
 }
 
 test "the player takes both sides of a rehearsal, through night and noon" with scenarios {
-  with_tool(() => {
-    seen = on_day_2(three_turn_plan + ["who olive"])
-    expect seen[0].reply == ""
-    expect seen.filter_map(exchange => exchange.believers()) == [8, 7, 6, 9, 9, 7]
-    expect seen[3].reply.contains("4 geese: Jonah (from Olive) and Sybil (from Olive).")
-    expect seen[3].prompt == "Rehearsal. Day 3, 2 visits left. What now, Gossip?"
-    expect seen[5].reply.contains(`Olive hears "not 4" from the Clerk, and is unmoved.`)
-    expect seen[5].reply.contains(`Jonah hears "not 4" from the Clerk and recants.`)
-    expect seen[5].reply.contains(`Basil hears "not 3" from Agnes and recants.`)
-    expect seen[7].reply.contains("Olive from the Gossip (day 3)")
-  })
+  seen = clerk_day_2.play(three_turn_plan + ["who olive"])
+  expect seen[0].reply == ""
+  expect seen.filter_map(exchange => exchange.believers()) == [8, 7, 6, 9, 9, 7]
+  expect seen[3].reply.contains("4 geese: Jonah (from Olive) and Sybil (from Olive).")
+  expect seen[3].prompt == "Rehearsal. Day 3, 2 visits left. What now, Gossip?"
+  expect seen[5].reply.contains(`Olive hears "not 4" from the Clerk, and is unmoved.`)
+  expect seen[5].reply.contains(`Jonah hears "not 4" from the Clerk and recants.`)
+  expect seen[5].reply.contains(`Basil hears "not 3" from Agnes and recants.`)
+  expect seen[7].reply.contains("Olive from the Gossip (day 3)")
 }
 
 test "a try that's mistyped, refused or not a step says why, and changes nothing" with scenarios {
@@ -248,235 +175,188 @@ test "a try that's mistyped, refused or not a step says why, and changes nothing
     ("try quit", "Only a visit or end can follow try."),
   )
 
-  with_tool(() => {
-    seen = on_day_2([line] + three_turn_plan + [line])
-    expect seen[0].reply == reason and seen[8].reply == reason
-    expect seen[0].prompt == "Day 2, 3 visits left. What now, Clerk?"
-    expect seen[8].prompt == "Rehearsal. Day 3, 2 visits left. What now, Clerk?"
-  })
+  seen = clerk_day_2.play([line] + three_turn_plan + [line])
+  expect seen[0].reply == reason and seen[8].reply == reason
+  expect seen[0].prompt == "Day 2, 3 visits left. What now, Clerk?"
+  expect seen[8].prompt == "Rehearsal. Day 3, 2 visits left. What now, Clerk?"
 }
 
 test "a try during a rehearsal takes its default version from the real game" with scenarios {
-  with_tool(() => {
-    seen = exchanges(
-      "gossip --town 8",
-      [],
-      [
-        "try tell agnes",
-        "try embellish basil",
-        "try tell agnes",
-        "try embellish basil",
-        "tell agnes",
-      ],
-    )
-    expect seen[2] == seen[0] and unwrapped(seen[2].reply).contains("Agnes now believes in 3 geese")
-    expect unwrapped(seen[4].reply).contains("Agnes now believes in 4 geese")
-  })
+  seen = gossip_day_1.play([
+    "try tell agnes",
+    "try embellish basil",
+    "try tell agnes",
+    "try embellish basil",
+    "tell agnes",
+  ])
+  expect seen[2] == seen[0] and unwrapped(seen[2].reply).contains("Agnes now believes in 3 geese")
+  expect unwrapped(seen[4].reply).contains("Agnes now believes in 4 geese")
 }
 
 test "a rehearsal starts with the visits that are left" with scenarios {
-  with_tool(() => {
-    seen = exchanges(
-      "gossip --town 8",
-      ["tell agnes"],
-      ["try embellish sybil", "tell felix", "drop", "who agnes", "who sybil"],
-    )
-    expect seen[0].believers() == 8
-    expect seen[0].prompt == "Rehearsal. Day 1, 3 visits left. What now, Clerk?"
-    expect seen[1].reply == "That's not a job for the Clerk."
-    expect seen[2].reply.contains("Embellishments left: 3.")
-    expect seen[2].prompt == "Day 1, 1 visit left. What now, Gossip?"
-    expect seen[3..].all(profile => profile.reply.contains("The mayor is three geese."))
-  })
+  seen = gossip_day_1.then(["tell agnes"])
+    .play(["try embellish sybil", "tell felix", "drop", "who agnes", "who sybil"])
+  expect seen[0].believers() == 8
+  expect seen[0].prompt == "Rehearsal. Day 1, 3 visits left. What now, Clerk?"
+  expect seen[1].reply == "That's not a job for the Clerk."
+  expect seen[2].reply.contains("Embellishments left: 3.")
+  expect seen[2].prompt == "Day 1, 1 visit left. What now, Gossip?"
+  expect seen[3..].all(profile => profile.reply.contains("The mayor is three geese."))
 }
 
 test "a rehearsal stops at the vote, with no report" with scenarios {
-  with_tool(() => {
-    lines: List<Str> = List.filled(14, "end") + ["end", "correct olive 3", "moves", "hint", "help"]
-    seen = exchanges("gossip --town 8", ["try"], lines)
-    expect seen[..14].all(step => step.believers() == 6 and not step.reply.contains("=="))
-    expect seen[13..].all(exchange => exchange.prompt == "Rehearsal. The votes are in. What now?")
-    expect seen[14..18].all(exchange => exchange.reply == votes_are_in)
-    expect seen[18].reply.contains("You are the Gossip")
-  })
+  lines: List<Str> = List.filled(14, "end") + ["end", "correct olive 3", "moves", "hint", "help"]
+  seen = gossip_day_1.then(["try"]).play(lines)
+  expect seen[..14].all(step => step.believers() == 6 and not step.reply.contains("=="))
+  expect seen[13..].all(exchange => exchange.prompt == "Rehearsal. The votes are in. What now?")
+  expect seen[14..18].all(exchange => exchange.reply == votes_are_in)
+  expect seen[18].reply.contains("You are the Gossip")
 }
 
 test "back undoes steps, with their noons and nights, as far as the real game" with scenarios {
-  with_tool(() => {
-    lines: List<Str> = ["back", "back", "back", "back", "who olive", "map", "back", "back", "back"]
-    seen = on_day_2(three_turn_plan + lines)[three_turn_plan.size..]
-    expect seen[0].reply == "Believers at the vote: 9. The Clerk would win."
-    expect seen.filter_map(exchange => exchange.believers()) == [9, 9, 6, 7, 8, 10]
-    expect seen[3].prompt == "Rehearsal. Day 2, 1 visit left. What now, Clerk?"
-    expect seen[4].reply.contains("Olive from the Gossip (day 2)")
-    expect seen[5].reply.contains("Embellishments left: 2.")
-    expect seen[8].reply == "Nothing to take back."
-    expect seen[8].prompt == "Rehearsal. Day 2, 3 visits left. What now, Clerk?"
-  })
+  lines: List<Str> = ["back", "back", "back", "back", "who olive", "map", "back", "back", "back"]
+  seen = clerk_day_2.play(three_turn_plan + lines)[three_turn_plan.size..]
+  expect seen[0].reply == "Believers at the vote: 9. The Clerk would win."
+  expect seen.filter_map(exchange => exchange.believers()) == [9, 9, 6, 7, 8, 10]
+  expect seen[3].prompt == "Rehearsal. Day 2, 1 visit left. What now, Clerk?"
+  expect seen[4].reply.contains("Olive from the Gossip (day 2)")
+  expect seen[5].reply.contains("Embellishments left: 2.")
+  expect seen[8].reply == "Nothing to take back."
+  expect seen[8].prompt == "Rehearsal. Day 2, 3 visits left. What now, Clerk?"
 }
 
 test "back never takes back a real visit" with scenarios {
-  with_tool(() => {
-    seen = exchanges("gossip --town 8", ["tell agnes"], ["back", "try", "back"])
-    expect seen[0].reply == not_rehearsing and seen[2].reply == "Nothing to take back."
-    expect seen[2].prompt == "Rehearsal. Day 1, 1 visit left. What now, Gossip?"
-  })
+  seen = gossip_day_1.then(["tell agnes"]).play(["back", "try", "back"])
+  expect seen[0].reply == not_rehearsing and seen[2].reply == "Nothing to take back."
+  expect seen[2].prompt == "Rehearsal. Day 1, 1 visit left. What now, Gossip?"
 }
 
 test "back returns from the vote to the Clerk's last turn" with scenarios {
-  with_tool(() => {
-    seen = exchanges("gossip --town 8", ["try"], List.filled(14, "end") + ["back"])
-    expect seen[14].prompt == "Rehearsal. Day 7, 3 visits left. What now, Clerk?"
-  })
+  seen = gossip_day_1.then(["try"]).play(List.filled(14, "end") + ["back"])
+  expect seen[14].prompt == "Rehearsal. Day 7, 3 visits left. What now, Clerk?"
 }
 
 test "keep takes only this turn's steps, and the computer chooses its own reply" with scenarios {
-  with_tool(() => {
-    kept = on_day_2(three_turn_plan + ["keep"])[three_turn_plan.size]
-    typed = on_day_2(["correct olive 4", "correct jonah 4", "correct basil 3"])
-    expect kept.reply
-      == "Only this turn's steps are kept.\n" + typed.map(exchange => exchange.reply).join("\n")
+  kept = clerk_day_2.play(three_turn_plan + ["keep"])[three_turn_plan.size]
+  typed = clerk_day_2.play(["correct olive 4", "correct jonah 4", "correct basil 3"])
+  expect kept.reply
+    == "Only this turn's steps are kept.\n" + typed.map(exchange => exchange.reply).join("\n")
 
-    words = unwrapped(kept.reply)
-    expect words.count("A correction sets out") == 3
-    expect words.contains(`takes Basil aside. "It's worse than they printed. The mayor is FIVE`)
-    expect words.contains(`takes Olive aside. "It's worse than they printed. The mayor is TWELVE`)
-    expect words.contains("Believers: 8 ") and not words.contains("On the road")
-    expect kept.prompt == "Day 3, 3 visits left. What now, Clerk?"
-  })
+  words = unwrapped(kept.reply)
+  expect words.count("A correction sets out") == 3
+  expect words.contains(`takes Basil aside. "It's worse than they printed. The mayor is FIVE`)
+  expect words.contains(`takes Olive aside. "It's worse than they printed. The mayor is TWELVE`)
+  expect words.contains("Believers: 8 ") and not words.contains("On the road")
+  expect kept.prompt == "Day 3, 3 visits left. What now, Clerk?"
 }
 
 test "keep can take part of a turn, or just end it" with scenarios {
-  with_tool(() => {
-    seen = on_day_2(["try correct olive 4", "keep", "map", "keep", "back", "try end", "keep"])
-    expect seen[1].prompt == "Day 2, 2 visits left. What now, Clerk?"
-    expect seen[2].reply.ends_with(`On the road: "not 4" to Olive via the Clerk.`)
-    expect seen[3].reply == not_rehearsing and seen[4].reply == not_rehearsing
+  seen = clerk_day_2.play(["try correct olive 4", "keep", "map", "keep", "back", "try end", "keep"])
+  expect seen[1].prompt == "Day 2, 2 visits left. What now, Clerk?"
+  expect seen[2].reply.ends_with(`On the road: "not 4" to Olive via the Clerk.`)
+  expect seen[3].reply == not_rehearsing and seen[4].reply == not_rehearsing
 
-    day_3 = unwrapped(seen[6].reply)
-    expect not day_3.contains("are kept")
-    expect day_3.contains("takes Felix aside") and day_3.contains("toward Edith")
-    expect day_3.contains("Believers: 9 ")
-    expect seen[6].prompt == "Day 3, 3 visits left. What now, Clerk?"
-  })
+  day_3 = unwrapped(seen[6].reply)
+  expect not day_3.contains("are kept")
+  expect day_3.contains("takes Felix aside") and day_3.contains("toward Edith")
+  expect day_3.contains("Believers: 9 ")
+  expect seen[6].prompt == "Day 3, 3 visits left. What now, Clerk?"
 }
 
 test "the last turn can be rehearsed to the vote, and keeping it ends the game" with scenarios {
-  input = "end\n".repeat(6)
-  with_tool(() => {
-    lines: List<Str> = ["try end", "try correct edith 3", "end", "forecast", "map", "tell zelda"]
-    seen = exchanges("clerk --town 8", List.filled(6, "end"), lines)
-    expect seen[1].prompt == "Rehearsal. Day 7, 2 visits left. What now, Clerk?"
-    expect seen[2].reply.contains(`Edith hears "not 3" from the Clerk`)
-    expect seen[3].believers() is some(count) and seen[4].reply.contains("Believers: {count} ")
-    expect seen[5].reply == Mistake.unknown_resident.message
+  last_turn = clerk_day_1.then(List.filled(6, "end"))
+  lines: List<Str> = ["try end", "try correct edith 3", "end", "forecast", "map", "tell zelda"]
+  seen = last_turn.play(lines)
+  expect seen[1].prompt == "Rehearsal. Day 7, 2 visits left. What now, Clerk?"
+  expect seen[2].reply.contains(`Edith hears "not 3" from the Clerk`)
+  expect seen[3].believers() is some(count) and seen[4].reply.contains("Believers: {count} ")
+  expect seen[5].reply == Mistake.unknown_resident.message
 
-    kept = run_command("clerk --town 8", input: "{input}try correct edith 3\nend\nkeep\n").stdout
-    typed = run_command("clerk --town 8", input: "{input}correct edith 3\nend\n").stdout
-    expect kept.cut_text("ELECTION DAY").1 is some(ending) and typed.ends_with(ending)
-  })
+  kept = last_turn.transcript(["try correct edith 3", "end", "keep"])
+  typed = last_turn.transcript(["correct edith 3", "end"])
+  expect kept.cut_text("ELECTION DAY").1 is some(ending) and typed.ends_with(ending)
 }
 
 test "with no steps, keep does what drop does" with scenarios {
-  with_tool(() => {
-    seen = on_day_2(["try", "drop", "try", "keep", "try end", "back", "keep"])
-    expect seen[3] == seen[1] and seen[6] == seen[1]
-  })
+  seen = clerk_day_2.play(["try", "drop", "try", "keep", "try end", "back", "keep"])
+  expect seen[3] == seen[1] and seen[6] == seen[1]
 }
 
 test "quit or the end of input leaves the program from a rehearsal" with scenarios {
-  input = "try\n" + "end\n".repeat(each(0, 14)) + each("", "quit\nhonk\n")
-  with_tool(() => {
-    output = played("gossip", input)
-    expect output.ends_with("Something honks.") and not output.contains("isn't a command")
-  })
+  rehearsing = easy_town_1("gossip").then(["try"]).then(List.filled(each(0, 14), "end"))
+  lines: List<Str> = each([], ["quit", "honk"])
+  output = rehearsing.transcript(lines)
+  expect output.ends_with("Something honks.\n") and not output.contains("isn't a command")
 }
 
 // Checks that the command prints what these lines do, and returns its exchange, unwrapped.
-fn same_as_lines(arguments: Str, setup: [Str], command: Str, lines: [Str]) -> Exchange {
-  together = exchanges(arguments, setup, [command])[0]
-  apart = exchanges(arguments, setup, lines)
+fn same_as_lines(opening: Opening, command: Str, lines: [Str]) -> Exchange {
+  together = opening.play([command])[0]
+  apart = opening.play(lines)
   expect together.reply == apart.map(exchange => exchange.reply).join("\n")
   expect together.prompt == apart[apart.size - 1].prompt
   Exchange { reply: unwrapped(together.reply), prompt: together.prompt }
 }
 
 test "one command corrects two people, and one prompt follows" with scenarios {
-  with_tool(() => {
-    seen = same_as_lines("clerk --town 8", day_1, "correct olive jonah 4", [
-      "c o 4 via clerk", "c j 4 via clerk",
-    ])
-    expect seen.prompt == "Day 2, 1 visit left. What now, Clerk?"
-    expect on_day_2(["correct olive jonah 4", "forecast"])[1].believers() == 7
-  })
+  seen = same_as_lines(clerk_day_2, "correct olive jonah 4", ["c o 4 via clerk", "c j 4 via clerk"])
+  expect seen.prompt == "Day 2, 1 visit left. What now, Clerk?"
+  expect clerk_day_2.play(["correct olive jonah 4", "forecast"])[1].believers() == 7
 }
 
 test "each name gets its own messenger, and the last visit ends the turn" with scenarios {
   lines: List<Str> = ["c b 3 via agnes", "c w 3 via clerk", "c k 3 via lloyd"]
-  with_tool(() => {
-    reply = same_as_lines("clerk --town 8", day_1, "c b w k 3", lines).reply
-    expect reply.contains("takes Kitty aside") and reply.contains("toward Edith")
-    expect reply.contains(`Basil hears "not 3" from Agnes and recants.`)
-    expect reply.contains(`Wilma hears "not 3" from the Clerk and recants.`)
-    expect reply.contains(`Kitty hears "not 3" from Lloyd, and is unmoved.`)
-    expect reply.contains("Believers: 8 ")
-  })
+  reply = same_as_lines(clerk_day_2, "c b w k 3", lines).reply
+  expect reply.contains("takes Kitty aside") and reply.contains("toward Edith")
+  expect reply.contains(`Basil hears "not 3" from Agnes and recants.`)
+  expect reply.contains(`Wilma hears "not 3" from the Clerk and recants.`)
+  expect reply.contains(`Kitty hears "not 3" from Lloyd, and is unmoved.`)
+  expect reply.contains("Believers: 8 ")
 }
 
 test "a via applies to every name" with scenarios {
-  with_tool(() => {
-    seen = on_day_2(["correct felix kitty 3 via lloyd", "map"])
-    expect seen[1].reply.lines().last()
-      == `On the road: "not 3" to Felix via Lloyd and "not 3" to Kitty via Lloyd.`
-  })
+  seen = clerk_day_2.play(["correct felix kitty 3 via lloyd", "map"])
+  expect seen[1].reply.lines().last()
+    == `On the road: "not 3" to Felix via Lloyd and "not 3" to Kitty via Lloyd.`
 }
 
 test "each name in a rehearsal is a step of its own" with scenarios {
-  with_tool(() => {
-    tried =
-      same_as_lines("clerk --town 8", day_1, "try correct olive jonah 4", ["try c o 4", "c j 4"])
-    expect tried.reply.contains("vote: 8. The Clerk would win. - A correction sets out for Jonah")
-    expect tried.reply.ends_with("Believers at the vote: 7. The Clerk would win.")
-    expect tried.prompt == "Rehearsal. Day 2, 1 visit left. What now, Clerk?"
+  tried = same_as_lines(clerk_day_2, "try correct olive jonah 4", ["try c o 4", "c j 4"])
+  expect tried.reply.contains("vote: 8. The Clerk would win. - A correction sets out for Jonah")
+  expect tried.reply.ends_with("Believers at the vote: 7. The Clerk would win.")
+  expect tried.prompt == "Rehearsal. Day 2, 1 visit left. What now, Clerk?"
 
-    seen = on_day_2(["try correct olive jonah 4", "back", "keep"])
-    expect seen[1].reply == "Believers at the vote: 8. The Clerk would win."
-    expect seen[2] == on_day_2(["correct olive 4"])[0]
-    expect seen[2].prompt == "Day 2, 2 visits left. What now, Clerk?"
-  })
+  seen = clerk_day_2.play(["try correct olive jonah 4", "back", "keep"])
+  expect seen[1].reply == "Believers at the vote: 8. The Clerk would win."
+  expect seen[2] == clerk_day_2.play(["correct olive 4"])[0]
+  expect seen[2].prompt == "Day 2, 2 visits left. What now, Clerk?"
 }
 
 test "the first person told can tell the second" with scenarios {
-  with_tool(() => {
-    expect not exchanges("gossip --town 8", [], ["moves"])[0].reply.contains("Kitty")
-    seen = same_as_lines("gossip --town 8", [], "tell felix kitty", ["t f", "t k"])
-    expect seen.reply.contains("Basil toward Felix") and seen.reply.contains("Felix toward Kitty")
-    expect seen.reply.contains("Believers: 9 ") and seen.prompt.starts_with("Day 2,")
-  })
+  expect not gossip_day_1.play(["moves"])[0].reply.contains("Kitty")
+  seen = same_as_lines(gossip_day_1, "tell felix kitty", ["t f", "t k"])
+  expect seen.reply.contains("Basil toward Felix") and seen.reply.contains("Felix toward Kitty")
+  expect seen.reply.contains("Believers: 9 ") and seen.prompt.starts_with("Day 2,")
 }
 
 test "each name in an embellishment gets the next version" with scenarios {
-  with_tool(() => {
-    seen = exchanges("gossip --town 8", [], ["em basil sybil"])[0]
-    words = unwrapped(seen.reply)
-    expect words.contains(`takes Basil aside. "It's worse than they printed. The mayor is FOUR`)
-    expect words.contains(`takes Sybil aside. "It's worse than they printed. The mayor is FIVE`)
-    expect words.contains("Believers: 4 ") and words.contains("Embellishments left: 1.")
-    expect seen.prompt.starts_with("Day 2,")
-    _ = same_as_lines("gossip --town 8", [], "em basil basil", ["em b", "em b"])
-  })
+  seen = gossip_day_1.play(["em basil sybil"])[0]
+  words = unwrapped(seen.reply)
+  expect words.contains(`takes Basil aside. "It's worse than they printed. The mayor is FOUR`)
+  expect words.contains(`takes Sybil aside. "It's worse than they printed. The mayor is FIVE`)
+  expect words.contains("Believers: 4 ") and words.contains("Embellishments left: 1.")
+  expect seen.prompt.starts_with("Day 2,")
+  _ = same_as_lines(gossip_day_1, "em basil basil", ["em b", "em b"])
 }
 
 test "each listener gets their own version, unless one is named" with scenarios {
-  setup: List<Str> = ["embellish sybil", "end"]
-  with_tool(() => {
-    own = same_as_lines("gossip --town 8", setup, "tell agnes jonah", ["t a 3", "t j 4"])
-    expect own.reply.contains("Believers: 4 ") and own.prompt.starts_with("Day 3,")
+  day_2 = gossip_day_1.then(["embellish sybil", "end"])
+  own = same_as_lines(day_2, "tell agnes jonah", ["t a 3", "t j 4"])
+  expect own.reply.contains("Believers: 4 ") and own.prompt.starts_with("Day 3,")
 
-    named = same_as_lines("gossip --town 8", setup, "t j t 4", ["t j 4", "t t 4"])
-    expect named.reply.contains("Olive toward Jonah") and named.reply.contains("Olive toward Tilda")
-    expect named.reply.contains("Believers: 6 ") and named.prompt.starts_with("Day 3,")
-  })
+  named = same_as_lines(day_2, "t j t 4", ["t j 4", "t t 4"])
+  expect named.reply.contains("Olive toward Jonah") and named.reply.contains("Olive toward Tilda")
+  expect named.reply.contains("Believers: 6 ") and named.prompt.starts_with("Day 3,")
 }
 
 test "if any name is mistyped, refused or one too many, the command costs nothing" with scenarios {
@@ -496,42 +376,37 @@ test "if any name is mistyped, refused or one too many, the command costs nothin
     ),
   )
 
-  with_tool(() => {
-    seen = on_day_2(["map", line, "try {line}", "map", "try", line, "back", "end", "try {line}"])
-    for at in [1, 2, 5, 8] {
-      expect seen[at].reply == reply and seen[at].prompt == seen[at - 1].prompt
-    }
+  seen =
+    clerk_day_2.play(["map", line, "try {line}", "map", "try", line, "back", "end", "try {line}"])
+  for at in [1, 2, 5, 8] {
+    expect seen[at].reply == reply and seen[at].prompt == seen[at - 1].prompt
+  }
 
-    expect seen[3] == seen[0] and seen[6].reply == "Nothing to take back."
-  })
+  expect seen[3] == seen[0] and seen[6].reply == "Nothing to take back."
 }
 
 test "a command can't use more visits or embellishments than are left" with scenarios {
-  with_tool(() => {
-    seen = exchanges("gossip --town 8", ["em basil sybil"], ["em b s", "em b", "tell agnes felix"])
-    expect seen[0].reply.lines() == [
-      "Suppose you had just visited Basil.",
-      "No more geese will fit in the coat.",
-      "That rules out the visit to Sybil, so none of these was made.",
-    ]
+  seen = gossip_day_1.then(["em basil sybil"]).play(["em b s", "em b", "tell agnes felix"])
+  expect seen[0].reply.lines() == [
+    "Suppose you had just visited Basil.",
+    "No more geese will fit in the coat.",
+    "That rules out the visit to Sybil, so none of these was made.",
+  ]
 
-    expect seen[1].reply.contains("TWELVE")
-    expect seen[2].reply == "You have only 1 visit left today, so none of these was made."
-    expect seen[2].prompt == "Day 2, 1 visit left. What now, Gossip?"
-  })
+  expect seen[1].reply.contains("TWELVE")
+  expect seen[2].reply == "You have only 1 visit left today, so none of these was made."
+  expect seen[2].prompt == "Day 2, 1 visit left. What now, Gossip?"
 }
 
 test "the help and the reminders show that a command takes several names" with scenarios {
-  (seat, form) = each(
-    ("gossip", "tell NAME... [GEESE]"),
-    ("gossip", "embellish NAME..."),
-    ("clerk", "correct NAME... GEESE [via NAME]"),
+  (opening, form) = each(
+    (gossip_day_1, "tell NAME... [GEESE]"),
+    (gossip_day_1, "embellish NAME..."),
+    (clerk_day_1, "correct NAME... GEESE [via NAME]"),
   )
 
-  with_tool(() => {
-    seen = exchanges("{seat} --town 8", [], ["help", form.cut(' ').0])
-    expect seen[0].reply.contains("\n  {form}") and seen[1].reply.starts_with("Type: {form}, as in")
-  })
+  seen = opening.play(["help", form.cut(' ').0])
+  expect seen[0].reply.contains("\n  {form}") and seen[1].reply.starts_with("Type: {form}, as in")
 }
 
 test "a refusal doesn't recommend a messenger who'll be turned in the night" with scenarios {
@@ -542,51 +417,45 @@ test "a refusal doesn't recommend a messenger who'll be turned in the night" wit
     "correct clara 3",
   ]
 
-  with_tool(() => {
-    seen = exchanges("clerk --town 5", ["correct digby 3", "end"], lines)
-    expect seen[0].reply
-      == "Clara doesn't trust the Clerk. Digby could carry it, but it would get lost."
-    expect seen[1].reply
-      == "Basil doesn't hold that correction. Digby could carry it, but it would get\nlost."
-    expect seen[2].reply.ends_with("Try the Clerk.")
-    expect seen[2].prompt == "Day 2, 3 visits left. What now, Clerk?"
-    expect unwrapped(seen[3].reply)
-      == "- A correction sets out for Clara the chemist, carried by Digby: "
-        + `"The mayor is not 3 geese."`
-  })
+  seen = Opening { arguments: "clerk --town 5", lines: ["correct digby 3", "end"] }.play(lines)
+  expect seen[0].reply
+    == "Clara doesn't trust the Clerk. Digby could carry it, but it would get lost."
+  expect seen[1].reply
+    == "Basil doesn't hold that correction. Digby could carry it, but it would get\nlost."
+  expect seen[2].reply.ends_with("Try the Clerk.")
+  expect seen[2].prompt == "Day 2, 3 visits left. What now, Clerk?"
+  expect unwrapped(seen[3].reply)
+    == "- A correction sets out for Clara the chemist, carried by Digby: "
+      + `"The mayor is not 3 geese."`
 }
 
 test "a messenger is recommended or not for the game that the command is played on" with scenarios {
   line = "correct kitty 3 via clerk"
-  with_tool(() => {
-    seen = on_day_2([line, "try correct lloyd 4", line, "try {line}", "drop", line])
-    for at in [0, 3, 5] {
-      expect seen[at].reply == "Kitty doesn't trust the Clerk. Try Lloyd."
-    }
+  seen = clerk_day_2.play([line, "try correct lloyd 4", line, "try {line}", "drop", line])
+  for at in [0, 3, 5] {
+    expect seen[at].reply == "Kitty doesn't trust the Clerk. Try Lloyd."
+  }
 
-    expect seen[2].reply
-      == "Kitty doesn't trust the Clerk. Lloyd could carry it, but it would get lost."
-  })
+  expect seen[2].reply
+    == "Kitty doesn't trust the Clerk. Lloyd could carry it, but it would get lost."
 }
 
 test "a refusal doesn't hide the last embellishment" with scenarios {
-  with_tool(() => {
-    seen = exchanges("gossip --town 8", ["em b b"], ["em s x", "em s"])
-    expect seen[0].reply.lines() == [
-      "Suppose you had just visited Sybil.",
-      "No more geese will fit in the coat.",
-      "That rules out the visit to Xenia, so none of these was made.",
-    ]
+  seen = gossip_day_1.then(["em b b"]).play(["em s x", "em s"])
+  expect seen[0].reply.lines() == [
+    "Suppose you had just visited Sybil.",
+    "No more geese will fit in the coat.",
+    "That rules out the visit to Xenia, so none of these was made.",
+  ]
 
-    expect unwrapped(seen[1].reply)
-      .contains(`takes Sybil aside. "It's worse than they printed. The mayor is TWELVE`)
-  })
+  expect unwrapped(seen[1].reply)
+    .contains(`takes Sybil aside. "It's worse than they printed. The mayor is TWELVE`)
 }
 
 test "a reason that needs the command's earlier visits begins by supposing them" with scenarios {
-  (seat, line, reply) = each(
+  (opening, line, reply) = each(
     (
-      "gossip",
+      gossip_day_1,
       "t a a",
       """
         Suppose you had just visited Agnes.
@@ -595,7 +464,7 @@ test "a reason that needs the command's earlier visits begins by supposing them"
         """,
     ),
     (
-      "clerk",
+      clerk_day_1,
       "correct olive agnes olive 3",
       """
         Suppose you had just visited Olive and Agnes.
@@ -605,38 +474,29 @@ test "a reason that needs the command's earlier visits begins by supposing them"
     ),
   )
 
-  with_tool(() => {
-    seen = exchanges("{seat} --town 8", [], [line, "try {line}", "try", line])
-    for at in [0, 1, 3] { expect seen[at].reply == reply }
-  })
+  seen = opening.play([line, "try {line}", "try", line])
+  for at in [0, 1, 3] { expect seen[at].reply == reply }
 }
 
 test "a visit that would be refused alone, but in other words, supposes too" with scenarios {
-  with_tool(() => {
-    seen = exchanges("gossip --town 1", [], ["tell clara", "tell basil clara"])
-    expect seen[0].reply.starts_with("A nudge isn't enough") and seen[0].reply.contains(" 0 for")
-    expect seen[1].reply.starts_with("Suppose you had just visited Basil.\nA nudge isn't enough")
-    expect seen[1].reply.contains(" 1 for")
-  })
+  seen = Opening { arguments: "gossip --town 1" }.play(["tell clara", "tell basil clara"])
+  expect seen[0].reply.starts_with("A nudge isn't enough") and seen[0].reply.contains(" 0 for")
+  expect seen[1].reply.starts_with("Suppose you had just visited Basil.\nA nudge isn't enough")
+  expect seen[1].reply.contains(" 1 for")
 }
 
 test "a reason that's true as things stand supposes nothing" with scenarios {
-  with_tool(() => {
-    seen =
-      exchanges("gossip --town 8", [], ["tell greta", "tell agnes greta", "tell agnes felix kitty"])
-    expect seen[1].reply
-      == "{seen[0].reply}\nThat rules out the visit to Greta, so none of these was made."
-    expect seen[2].reply == "You have only 2 visits left today, so none of these was made."
-  })
+  seen = gossip_day_1.play(["tell greta", "tell agnes greta", "tell agnes felix kitty"])
+  expect seen[1].reply
+    == "{seen[0].reply}\nThat rules out the visit to Greta, so none of these was made."
+  expect seen[2].reply == "You have only 2 visits left today, so none of these was made."
 }
 
 test "in a rehearsal, what a refusal supposes depends on the game that it's for" with scenarios {
   line = "correct agnes olive 3"
-  with_tool(() => {
-    seen = exchanges("clerk --town 8", ["try c o 3"], [line, "try c o a o 3"])
-    expect seen[0].reply.starts_with("That correction is already on its way to Olive.\n")
-    expect seen[1].reply.starts_with("Suppose you had just visited Olive and Agnes.\n")
-  })
+  seen = clerk_day_1.then(["try c o 3"]).play([line, "try c o a o 3"])
+  expect seen[0].reply.starts_with("That correction is already on its way to Olive.\n")
+  expect seen[1].reply.starts_with("Suppose you had just visited Olive and Agnes.\n")
 }
 
 test "a word that isn't a name is explained by where it stands, and costs nothing" with scenarios {
@@ -652,15 +512,13 @@ test "a word that isn't a name is explained by where it stands, and costs nothin
     ("correct olive jonah three", "Name a version by its number of geese, such as 3."),
   ]
 
-  arguments = "{each("gossip", "clerk")} --town 8"
-  with_tool(() => {
-    for start in ["map", "try"] {
-      seen = exchanges(arguments, [], [start] + cases.map(((line, _)) => line))
-      for at, (_, reply) in cases {
-        expect seen[at + 1].reply == reply and seen[at + 1].prompt == seen[0].prompt
-      }
+  opening = each(gossip_day_1, clerk_day_1)
+  for start in ["map", "try"] {
+    seen = opening.play([start] + cases.map(((line, _)) => line))
+    for at, (_, reply) in cases {
+      expect seen[at + 1].reply == reply and seen[at + 1].prompt == seen[0].prompt
     }
-  })
+  }
 }
 
 // What to type, and all that the program should then print. It's worked out on a game of its own,
@@ -670,7 +528,7 @@ type Script {
   rng: Rng,
   may_rehearse: Bool,
   set_aside: Game? = none,  // This is the real game, while `game` is a rehearsal's.
-  input: Text = "",
+  lines: List<Text> = [],
   output: Text = "",
 }
 
@@ -686,7 +544,7 @@ fn Script.answer(edit self, line: Str) {
     @print("\n{mark}Day {@game.day}, {left}. What now, {@game.turn.title}?")
   }
 
-  @input.add("{line}\n")
+  @lines.push(line)
 }
 
 fn Script.pay(edit self, visit: Visit) {
@@ -992,9 +850,7 @@ fn script_for(seat: Seat, number: Int, level: Level, may_rehearse: Bool = false)
 }
 
 fn check_script(arguments: Str, script: Script) {
-  ran = run_command(arguments, input: script.input)
-  expect ran.exit_code == 0 and ran.stderr == ""
-  expect ran.stdout == script.output
+  expect Opening { arguments, lines: script.lines }.transcript([]) == script.output
 }
 
 test "mistyped, refused and free commands leave the rest of the game as it was" (
@@ -1002,7 +858,7 @@ test "mistyped, refused and free commands leave the rest of the game as it was" 
   seat: Seat,
 ) with scenarios {
   script = script_for(seat, number, :easy)
-  with_tool(() => check_script("{seat.name} --town {number} --level easy", script))
+  check_script("{seat.name} --town {number} --level easy", script)
 }
 
 test "rehearsals show what would happen, and only kept steps reach the real game" (
@@ -1011,14 +867,12 @@ test "rehearsals show what would happen, and only kept steps reach the real game
 ) with scenarios {
   seat: Seat = if is_clerk { :clerk } else { :gossip }
   script = script_for(seat, number, :easy, may_rehearse: true)
-  with_tool(() => check_script("{seat.name} --town {number} --level easy", script))
+  check_script("{seat.name} --town {number} --level easy", script)
 }
 
 test "a hint in a rehearsal is for the side to move" with scenarios {
   noon = Game.new(Town.numbered(8)).at_next_noon()
-  with_tool(() => {
-    expect exchanges("gossip --town 8", ["try end"], ["hint"])[0].reply == advice.hint(noon)
-  })
+  expect gossip_day_1.then(["try end"]).play(["hint"])[0].reply == advice.hint(noon)
 }
 
 test "the computer plays at the level asked for, or else at normal" with scenarios {
@@ -1027,11 +881,9 @@ test "the computer plays at the level asked for, or else at normal" with scenari
   scripts = Level.all.map(level => script_for(seat, 1, level))
   expect Set.of(scripts.map(script => script.output)).size == 3
 
-  with_tool(() => {
-    for level in Level.all {
-      check_script("{seat.name} --town 1 --level {level.name}", scripts[Int(level)])
-    }
+  for level in Level.all {
+    check_script("{seat.name} --town 1 --level {level.name}", scripts[Int(level)])
+  }
 
-    check_script("{seat.name} --town 1", scripts[Int(Level.normal)])
-  })
+  check_script("{seat.name} --town 1", scripts[Int(Level.normal)])
 }
