@@ -53,3 +53,12 @@ pub fn Exchange.believers(self) -> Int? {
   rest = try @reply.lines().last()?.strip_prefix("Believers at the vote: ")
   rest.cut('.').0.to_int()
 }
+
+// Replies that several files expect. They're spelled out here, and not taken from the program.
+pub const not_rehearsing = "You aren't rehearsing. Type try to start."
+pub const votes_are_in = "The votes are in. Type back, keep or drop."
+pub const no_such_name = "Nobody of that name lives here. A first letter will do."
+pub const not_all_names = """
+  Not all of those words are names. A first letter will do for a name.
+  Put only spaces between names, and give a version as a number, such as 3.
+  """
