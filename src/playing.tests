@@ -4,6 +4,7 @@
 //     seen = clerk_day_2.play(["correct olive 4", "map"])
 //     expect seen[1].reply.contains("On the road")
 //   }
+import ./fixtures { unwrapped }
 import ./main { run_main }
 
 // The program's arguments, and the lines that bring the game to where a test begins.
@@ -52,6 +53,15 @@ pub fn Opening.play(self, lines: [Str]) -> List<Exchange> {
 pub fn Exchange.believers(self) -> Int? {
   rest = try @reply.lines().last()?.strip_prefix("Believers at the vote: ")
   rest.cut('.').0.to_int()
+}
+
+// Checks that the command prints what these lines do, and returns its exchange, unwrapped.
+pub fn same_as_lines(opening: Opening, command: Str, lines: [Str]) -> Exchange {
+  together = opening.play([command])[0]
+  apart = opening.play(lines)
+  expect together.reply == apart.map(exchange => exchange.reply).join("\n")
+  expect together.prompt == apart[apart.size - 1].prompt
+  Exchange { reply: unwrapped(together.reply), prompt: together.prompt }
 }
 
 // Replies that several files expect. They're spelled out here, and not taken from the program.
