@@ -1,6 +1,8 @@
 import random
+import server/scenarios
 import ./fixtures { clerk_decisions, forked_town, lane, random_campaign, unwrapped, visit_for }
 import ./game { Visit }
+import ./playing { clerk_day_2, easy_town_1 }
 import ./post { Messenger }
 import ./town { Town }
 
@@ -36,6 +38,32 @@ test "the list of moves allows for the night that a correction spends on the roa
   // Basil believes in three geese now, but will have four from Agnes by morning.
   expect moves(game.at_next_noon()).lines()
     == ["  correct NAME 3 (misses)   Basil", "  correct NAME 4 (cures)    Basil"]
+}
+
+test "moves lists the corrections that replace another apart from forewarnings" with scenarios {
+  expect clerk_day_2.play(["moves"])[0].reply.lines() == [
+    "  correct NAME 3 (cures)            Basil, Felix, Kitty and Wilma",
+    "  correct NAME 3 (forewarns)        Digby, Edith, Henry, Mabel, Percy and",
+    "                                    Quinn",
+    "  correct NAME 3 (misses)           Jonah and Olive",
+    "  correct NAME 4 (cures)            Jonah and Olive",
+    "  correct NAME 4 (forewarns)        Digby, Edith, Henry and Mabel",
+    "  correct NAME 4 (misses)           Felix and Wilma",
+    "  correct NAME 4 (replaces not 3)   Agnes and Lloyd",
+  ]
+}
+
+test "a correction replaces one that arrives earlier the same noon" with scenarios {
+  listed = clerk_day_2.play(["correct felix 3", "moves"])[1].reply
+  expect listed.lines().has("  correct NAME 4 (replaces not 3)   Agnes, Felix and Lloyd")
+  expect listed.lines().has("  correct NAME 4 (misses)           Wilma")
+}
+
+test "a correction doesn't replace one that's lost in the night" with scenarios {
+  listed = clerk_day_2.play(["correct lloyd 4", "end", "moves"])[2].reply
+  expect listed.lines().has("  correct NAME 3 (cures)            Basil, Felix and Lloyd")
+  expect listed.lines().has("  correct NAME 4 (replaces not 3)   Agnes")
+  expect not listed.contains("replaces not 4")
 }
 
 test "the forecast follows the cascade to the vote" {
@@ -347,4 +375,9 @@ test "a refusal's reason is true as things stand, or after just the visits that 
       earlier.push(next)
     }
   }
+}
+
+test "asking for advice costs nothing" with scenarios {
+  output = easy_town_1("gossip").transcript(["map", "moves", "forecast", "who a", "hint", "help"])
+  expect output.count("Day 1, 2 visits left") == 7 and not output.contains("isn't a command")
 }

@@ -1,7 +1,9 @@
 import random
+import server/scenarios
 import ./fixtures { lane, visit_for }
 import ./game { Game }
 import ./narration
+import ./playing { clerk_day_1, gossip_day_1, no_such_name, not_all_names }
 import ./post { Correction }
 import ./round { Errand }
 import ./town { Town }
@@ -111,6 +113,28 @@ test "a bad name gets advice on lists just when it's among several words before 
   }
 
   expect misjudged.first_items(3) == []
+}
+
+test "a word that isn't a name is explained by where it stands, and costs nothing" with scenarios {
+  cases: List<(Str, Str)> = [
+    ("tell agnes four", not_all_names),
+    ("embellish basil, sybil", not_all_names),
+    ("correct olive and jonah 3", not_all_names),
+    ("correct olive, jonah 3", not_all_names),
+    ("try correct olive zed 3", not_all_names),
+    ("tell zed", no_such_name),
+    ("who zed", no_such_name),
+    ("correct olive jonah 3 via zed", no_such_name),
+    ("correct olive jonah three", "Name a version by its number of geese, such as 3."),
+  ]
+
+  opening = each(gossip_day_1, clerk_day_1)
+  for start in ["map", "try"] {
+    seen = opening.play([start] + cases.map(((line, _)) => line))
+    for at, (_, reply) in cases {
+      expect seen[at + 1].reply == reply and seen[at + 1].prompt == seen[0].prompt
+    }
+  }
 }
 
 test "only a visit or end is a step" {

@@ -1,4 +1,6 @@
+import server/scenarios
 import ./fixtures { lane, no_geese, random_campaign, unwrapped }
+import ./playing { Opening }
 import ./post { Correction }
 import ./town { Town }
 
@@ -113,4 +115,13 @@ test "one vote decides which winner is announced" {
   var town = Town.of_strangers()
   for who in Resident.all[..each(12, 13)] { town.character(who).reads_paper = true }
   check_report(Game.new(town))
+}
+
+test "the result counts the votes for the mayor, and those against her" with scenarios {
+  (number, ending) = each(
+    (7, "Votes for the mayor: 12. Votes against her: 13.\n\nTHE GOSSIP WINS."),
+    (1, "Votes for the mayor: 13. Votes against her: 12.\n\nTHE CLERK WINS."),
+  )
+
+  expect Opening { arguments: "watch --town {number}" }.transcript([]).contains(ending)
 }

@@ -1,4 +1,6 @@
+import server/scenarios
 import ./fixtures { lane, random_campaign, unwrapped }
+import ./playing { clerk_day_1, clerk_day_2 }
 import ./post { Outcome }
 
 fn end_turn(edit game: Game) -> Text {
@@ -70,6 +72,19 @@ test "a correction is reported as lost when the Gossip turns its messenger" {
   expect end_turn(edit game)
     == "At noon, yesterday's corrections limp in. "
       + `- Agnes never hears "not 3": Basil had a change of mind on the way.`
+}
+
+test "the bulletin tells a forewarning from a correction that pushes out another" with scenarios {
+  day_2 = clerk_day_1.play(["correct lloyd 3", "correct olive 3", "correct agnes 3"])[2].reply
+  expect day_2.contains(`Lloyd hears "not 3" from the Clerk, and is forewarned.`)
+
+  day_3 = clerk_day_2.play(["correct lloyd 4", "end"])[1].reply
+  expect day_3.contains(`Lloyd hears "not 4" from the Clerk, and forgets "not 3".`)
+  expect day_3.contains("Believers: 11 ")
+  expect day_3.contains(
+    "  Kitty:2  ------ Lloyd:2* ------ Mabel:2* ------ Nigel:3         Olive:1*\n"
+      + "  3 GEESE     .-' (not 4) "
+  )
 }
 
 test "a night's bulletin names just those who changed, and who told them" (number: Int) {
