@@ -3,7 +3,7 @@ import server/scenarios
 import ./fixtures { lane, visit_for }
 import ./game { Game }
 import ./narration
-import ./playing { clerk_day_1, gossip_day_1, no_such_name, not_all_names }
+import ./playing { Exchange, clerk_day_1, gossip_day_1, no_such_name, not_all_names }
 import ./post { Correction }
 import ./round { Errand }
 import ./town { Town }
@@ -135,6 +135,23 @@ test "a word that isn't a name is explained by where it stands, and costs nothin
       expect seen[at + 1].reply == reply and seen[at + 1].prompt == seen[0].prompt
     }
   }
+}
+
+test "a lone & or comma between names gets the command's form, and costs nothing" with scenarios {
+  (line, form) = each(
+    ("tell agnes & basil", "Type: tell NAME... [GEESE], as in: tell agnes"),
+    ("tell agnes , felix", "Type: tell NAME... [GEESE], as in: tell agnes"),
+    ("embellish basil & sybil", "Type: embellish NAME..., as in: embellish agnes"),
+  )
+
+  expect gossip_day_1.play([line])
+    == [Exchange { reply: form, prompt: "Day 1, 2 visits left. What now, Gossip?" }]
+}
+
+test "a number of geese may have a sign or a leading zero" with scenarios {
+  plain = gossip_day_1.play(["tell agnes 3", "tell felix 3"])
+  expect gossip_day_1.play(["tell agnes +3", "tell felix 03"]) == plain
+  expect plain[1].prompt.starts_with("Day 2,")
 }
 
 test "only a visit or end is a step" {

@@ -22,3 +22,8 @@ test "the help and the reminders show that a command takes several names" with s
   seen = opening.play(["help", form.cut(' ').0])
   expect seen[0].reply.contains("\n  {form}") and seen[1].reply.starts_with("Type: {form}, as in")
 }
+
+test "? prints the help" with scenarios {
+  seen = gossip_day_1.play(["?", "help"])
+  expect seen[0] == seen[1] and seen[0].reply.contains("You are the Gossip")
+}

@@ -15,3 +15,10 @@ test "a wrong argument exits with 2" with scenarios {
     expect run_main(arguments).exit_code == 2
   }
 }
+
+test "--help lists the options, and exits with 0" with scenarios {
+  ran = run_main("--help")
+  expect ran.exit_code == 0
+  expect ran.stdout.lines().first() == "usage: limping-correction [options] [ROLE]"
+  expect ran.stdout.contains("--town NUMBER") and ran.stdout.contains("easy, normal, hard")
+}

@@ -64,6 +64,32 @@ test "a command can't use two embellishments when one is left, or hide that one"
     .contains("takes {first} aside. \"It's worse than they printed. The mayor is TWELVE")
 }
 
+test "a refused visit is reported ahead of a name too many" with scenarios {
+  seen = gossip_day_1.play(["tell greta", "tell agnes greta felix"])
+  expect seen[1].reply
+    == "{seen[0].reply}\nThat rules out the visit to Greta, so none of these was made."
+  expect not seen[1].reply.contains("left")
+}
+
+test "the other role's command with several names is refused at the first" with scenarios {
+  expect gossip_day_1.play(["correct olive agnes 3"])[0].reply.lines() == [
+    "That's not a job for the Gossip.",
+    "That rules out the visit to Olive, so none of these was made.",
+  ]
+}
+
+test "a via that only suits the first name sends no correction" with scenarios {
+  day_2 = clerk_day_1.then(["correct lloyd olive agnes 3"])
+  seen = day_2.play(["correct felix basil 3 via lloyd", "map"])
+  expect seen[0].reply.lines() == [
+    "Basil doesn't trust Lloyd. Try Agnes.",
+    "That rules out the visit to Basil, so none of these was made.",
+  ]
+
+  expect seen[0].prompt == "Day 2, 3 visits left. What now, Clerk?"
+  expect seen[1].reply.contains("Believers: ") and not seen[1].reply.contains("On the road")
+}
+
 test "a refusal doesn't recommend a messenger who'll be turned in the night" with scenarios {
   lines: List<Str> = [
     "correct clara 3 via clerk",

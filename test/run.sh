@@ -40,6 +40,21 @@ status=0
 test "$status" = 1
 grep -q '^limping-correction: "standard input"' errors
 
+# Output that's closed from the start exits with 101.
+status=0
+"$PROGRAM" watch --town 1 >&- 2> errors || status=$?
+test "$status" = 101
+
+# A pipe whose reader has gone exits quietly with 141. The shell is the only reader that this pipe
+# ever has, and it stops being one before the program starts.
+mkfifo abandoned
+exec 4<> abandoned 5> abandoned 4<&-
+status=0
+"$PROGRAM" watch --town 1 >&5 2> errors || status=$?
+exec 5>&-
+test "$status" = 141
+test ! -s errors
+
 # A 20 MB line, bytes that aren't text and a flood of nonsense don't use up a visit.
 {
   head -c 20000000 /dev/zero
