@@ -36,9 +36,9 @@ pub fn parse(line: Str) -> Command {
 
 fn parse_words(words: [Str]) -> Command {
   match words {
-    ["tell" | "t", ..] => :act(:visits(parse_tell(words[1..])))
-    ["embellish" | "em", ..] => :act(:visits(parse_embellish(words[1..])))
-    ["correct" | "c", ..] => :act(:visits(parse_correct(words[1..])))
+    ["tell" | "t", ..] => :act(:visits(parse_tell(VisitWords(words[1..]))))
+    ["embellish" | "em", ..] => :act(:visits(parse_embellish(VisitWords(words[1..]))))
+    ["correct" | "c", ..] => :act(:visits(parse_correct(VisitWords(words[1..]))))
     ["end"] => :act(:end)
     ["map"] => :query(:map)
     ["moves"] => :query(:moves)
@@ -62,28 +62,71 @@ fn parse_words(words: [Str]) -> Command {
   }
 }
 
-fn parse_tell(words: [Str]) -> Round {
-  count = name_count(words)
-  if count == 0 or words.size > count + 1 { fail Mistake.bad_tell }
-  residents = parse_residents(words, count)
-  version = words.get(count).map(geese => parse_version(geese))
+// A stray word has no letter at its start and no digit, like a lone "&" or ",". A number may be
+// signed or mistyped, like "+3" or "3,".
+type WordKind = name | via | number | stray
+
+fn kind_of(word: Str) -> WordKind {
+  if word == "via" { return :via }
+  if word[0].is_letter() { return :name }
+  if word.bytes.any(c => c.is_digit()) { :number } else { :stray }
+}
+
+// The words after a visit command's verb, cut where its names end.
+type VisitWords { names: [Str], ending: [Str] }
+
+// The first word is always taken for a name, and the names end at the next word of any other kind.
+// So "correct olive & jonah 3" has one name, and is asked for a number in place of its "&".
+fn VisitWords.new(words: [Str]) -> VisitWords {
+  for at in 1..words.size {
+    if kind_of(words[at]) != :name {
+      return VisitWords { names: words[..at], ending: words[at..] }
+    }
+  }
+
+  VisitWords { names: words, ending: [] }
+}
+
+fn VisitWords.residents(self) -> List<Resident> { @names.map(name => @resident(name)) }
+
+// In a list, a bad word needn't have been meant as a name at all, as in "olive and jonah".
+fn VisitWords.resident(self, name: Str) -> Resident {
+  parse_resident(name) catch mistake {
+    fail if @looks_like_list() { Mistake.not_all_names } else { mistake }
+  }
+}
+
+// "olive zed" and "zed & olive" do, but "zed 3" and "3 olive" don't.
+fn VisitWords.looks_like_list(self) -> Bool {
+  has_more = @names.size > 1 or (@ending.first() is some(word) and kind_of(word) == :stray)
+  has_more and kind_of(@names[0]) is :name | :stray
+}
+
+fn parse_tell(words: VisitWords) -> Round {
+  if words.names.is_empty() or words.ending.size > 1 { fail Mistake.bad_tell }
+  residents = words.residents()
+  version = words.ending.first().map(geese => parse_version(geese))
   Round { residents, errand: :tell(version) }
 }
 
-fn parse_embellish(words: [Str]) -> Round {
-  if words.is_empty() or name_count(words) < words.size { fail Mistake.bad_embellish }
-  Round { residents: parse_residents(words, words.size), errand: :embellish }
+fn parse_embellish(words: VisitWords) -> Round {
+  if words.names.is_empty() or not words.ending.is_empty() { fail Mistake.bad_embellish }
+  Round { residents: words.residents(), errand: :embellish }
 }
 
-fn parse_correct(words: [Str]) -> Round {
-  if words.size < 2 { fail Mistake.bad_correct }
-  var count = name_count(words)
+fn parse_correct(words: VisitWords) -> Round {
+  if words.names.size + words.ending.size < 2 { fail Mistake.bad_correct }
 
-  // With no number, the second word is taken for a bad one, as in "correct agnes three".
-  if count == words.size or words[count] == "via" { count = 1 }
-  residents = parse_residents(words, count)
-  version = parse_version(words[count])
-  messenger: Messenger? = match words[count + 1..] {
+  // With no number, any name but the first may have been meant for one, as in "correct agnes
+  // three". So only the first is checked.
+  if words.ending is [] | ["via", ..] {
+    _ = words.resident(words.names[0])
+    fail Mistake.unknown_version
+  }
+
+  residents = words.residents()
+  version = parse_version(words.ending[0])
+  messenger: Messenger? = match words.ending[1..] {
     [] => none
     ["via", "clerk"] | ["via", "the", "clerk"] => :clerk
     ["via", friend] => :friend(parse_resident(friend))
@@ -91,29 +134,6 @@ fn parse_correct(words: [Str]) -> Round {
   }
 
   Round { residents, errand: :correct(version, messenger) }
-}
-
-// The first word is always taken for a name, and so are any others before a number or "via".
-fn name_count(words: [Str]) -> Size {
-  for at in 1..words.size {
-    if not words[at][0].is_letter() or words[at] == "via" { return at }
-  }
-
-  words.size
-}
-
-// Reads the first `count` words as names. If the player listed several words, a bad one needn't be
-// a name at all, as in "olive and jonah".
-fn parse_residents(words: [Str], count: Size) -> List<Resident> {
-  words[..count].map(name => parse_resident(name)) catch mistake {
-    listed = words.find_where(word => is_number(word) or word == "via") else words.size
-    fail if listed > 1 { Mistake.not_all_names } else { mistake }
-  }
-}
-
-// It may be signed or mistyped, like "+3" or "3,".
-fn is_number(word: Str) -> Bool {
-  not word[0].is_letter() and word.bytes.any(c => c.is_digit())
 }
 
 fn parse_resident(word: Str) -> Resident {

@@ -61,6 +61,9 @@ test "a mistake among several words is put down to the right one" {
     ("correct agnes zelda 3", Mistake.not_all_names),
     ("correct agnes, basil", Mistake.not_all_names),
     ("correct agnes & basil 3", Mistake.unknown_version),
+    ("correct zelda & basil 3", Mistake.not_all_names),
+    ("correct zelda via basil", Mistake.unknown_resident),
+    ("correct agnes zelda", Mistake.unknown_version),
     ("correct 3 agnes", Mistake.unknown_resident),
     ("correct agnes three", Mistake.unknown_version),
     ("correct agnes basil clara", Mistake.unknown_version),
