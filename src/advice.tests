@@ -218,14 +218,6 @@ test "a profile counts the friends who hold the correction" {
     """
 }
 
-expect help(:gossip).contains("You are the Gossip, with 2 visits each morning.")
-expect help(:clerk).contains("You are the Clerk, with 3 visits each afternoon.")
-
-test "the help explains rehearsals to both roles" {
-  command = each("try [STEP]", "back", "keep", "drop")
-  expect help(each(Role.all)).contains("\n  {command}   ")
-}
-
 // Types a correction, pays no more visits, and returns what the next noon's bulletin says of it.
 fn noon_report(take game: Game, line: Str) -> Text {
   visit = visit_for(line, game)

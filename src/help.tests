@@ -27,3 +27,11 @@ test "? prints the help" with scenarios {
   seen = gossip_day_1.play(["?", "help"])
   expect seen[0] == seen[1] and seen[0].reply.contains("You are the Gossip")
 }
+
+expect for_role(:gossip).contains("You are the Gossip, with 2 visits each morning.")
+expect for_role(:clerk).contains("You are the Clerk, with 3 visits each afternoon.")
+
+test "the help explains rehearsals to both roles" {
+  command = each("try [STEP]", "back", "keep", "drop")
+  expect for_role(each(Role.all)).contains("\n  {command}   ")
+}

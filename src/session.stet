@@ -4,6 +4,7 @@ import ./advice
 import ./commands { Action, Command }
 import ./election
 import ./game { Game, Role, Visit }
+import ./help
 import ./narration
 import ./opponent { Level }
 import ./rehearsal { Rehearsal, Step }
@@ -31,7 +32,7 @@ pub fn ask_seat(edit input: io.Reader) -> Seat {
 
 pub fn play(take game: Game, seat: Seat, level: Level, edit input: io.Reader) {
   Console.print(
-    if seat.role is some(role) { "\n{advice.help(role)}" } else { "\n{town_map.legend}" }
+    if seat.role is some(role) { "\n{help.for_role(role)}" } else { "\n{town_map.legend}" }
   )
   while not game.is_over() {
     if game.turn == :gossip { Console.print(narration.daybreak(game)) }
@@ -112,7 +113,7 @@ fn rehearse(real: Game, take rehearsal: Rehearsal, edit input: io.Reader) -> Lis
     match ask_command(edit input, "Rehearsal. {prompt(rehearsal.game)}") {
       :act(action) => _ = rehearse_action(edit rehearsal, action)
       :query(:moves | :hint) if rehearsal.game.is_over() => Console.print(votes_are_in)
-      :query(:help) if rehearsal.game.is_over() => Console.print(advice.help(real.turn))
+      :query(:help) if rehearsal.game.is_over() => Console.print(help.for_role(real.turn))
       :query(query) => Console.print(advice.answer(rehearsal.game, query))
       :rehearse(first) => rehearsal = start_rehearsal(real, first) else continue
       :back => Console.print(

@@ -7,6 +7,7 @@ import ./commands { Mistake }
 import ./election
 import ./fixtures { visit_for }
 import ./game { Game, Visit }
+import ./help
 import ./narration
 import ./opponent { Level }
 import ./playing { Opening, not_rehearsing, votes_are_in }
@@ -133,7 +134,7 @@ fn Script.dawdle(edit self) {
     ("moves", if is_over { votes_are_in } else { advice.moves(@game) }),
     ("forecast", advice.forecast(@game)),
     ("who {who.name}", advice.profile(@game, who)),
-    ("help", advice.help(role)),
+    ("help", help.for_role(role)),
   ]
 
   for visit in visits {
@@ -329,7 +330,7 @@ fn script_for(seat: Seat, number: Int, level: Level, may_rehearse: Bool = false)
 
   script.print(narration.opening(number))
   script.print("")
-  script.print(if seat.role is some(role) { advice.help(role) } else { town_map.legend })
+  script.print(if seat.role is some(role) { help.for_role(role) } else { town_map.legend })
   for day in 1..=7 {
     script.print(prose.heading("DAY {day} OF 7"))
     if seat == :watch { script.print(advice.situation(script.game)) }
