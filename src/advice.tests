@@ -1,29 +1,22 @@
 import random
 import server/scenarios
-import ./fixtures { clerk_decisions, forked_town, lane, random_campaign, unwrapped, visit_for }
+import ./fixtures {
+  basil_holds_out, clerk_decisions, correction, forked_town, random_campaign, unwrapped, visit_for,
+}
 import ./game { Visit }
 import ./playing { clerk_day_2, easy_town_1 }
 import ./post { Messenger }
 import ./town { Town }
 
-// Once Basil is convinced, the story runs on down the lane.
-fn small_game() -> Game {
-  var town = lane([:agnes, :basil, :clara, :digby], 1)
-  town.character(:agnes).reads_paper = true
-  town.character(:basil).need = 2
-  town.character(:basil).trusts_clerk = true
-  Game.new(town)
-}
-
-expect moves(small_game()) == "  embellish NAME   Agnes\n  tell NAME 3      Basil"
-expect moves(small_game().at_next_noon()) == "  correct NAME 3 (forewarns)   Basil"
+expect moves(basil_holds_out()) == "  embellish NAME   Agnes\n  tell NAME 3      Basil"
+expect moves(basil_holds_out().at_next_noon()) == "  correct NAME 3 (forewarns)   Basil"
 expect moves(Game.new(Town.of_strangers())) == "There's nobody to visit. Type end."
-expect hint(small_game()) == "Try: tell basil 3"
+expect hint(basil_holds_out()) == "Try: tell basil 3"
 expect hint(Game.new(forked_town())) == "Try: tell irene 3"  // Only the hard level finds this.
 expect hint(Game.new(Town.of_strangers())) == "Try: end"
 
 test "the list of moves warns of a correction to the wrong version" {
-  var game = small_game()
+  var game = basil_holds_out()
   game.visit(:tell(:basil, :three_geese))
   game.visit(:embellish(:basil))
   expect moves(game.at_next_noon()).lines()
@@ -31,7 +24,7 @@ test "the list of moves warns of a correction to the wrong version" {
 }
 
 test "the list of moves allows for the night that a correction spends on the road" {
-  var game = small_game()
+  var game = basil_holds_out()
   game.visit(:tell(:basil, :three_geese))
   game.visit(:embellish(:agnes))
 
@@ -67,7 +60,7 @@ test "a correction doesn't replace one that's lost in the night" with scenarios 
 }
 
 test "the forecast follows the cascade to the vote" {
-  var game = small_game()
+  var game = basil_holds_out()
   game.visit(:tell(:basil, :three_geese))
   expect forecast(game) == """
     If nobody paid another visit:
@@ -80,7 +73,7 @@ test "the forecast follows the cascade to the vote" {
 }
 
 test "a profile says what it would take to convince someone" {
-  expect profile(small_game(), :basil) == """
+  expect profile(basil_holds_out(), :basil) == """
     Basil the bell ringer trusts Agnes and Clara, and the Clerk too.
     "The mayor is presumably a person."
       Basil has been persuaded by nobody
@@ -105,10 +98,9 @@ test "both sides are shown the map, the count and every correction on the road" 
 }
 
 test "a refusal gives the real reason" {
-  var game = small_game().at_next_noon()
-  sent = Correction { listener: :basil, version: :three_geese, messenger: :clerk }
+  var game = basil_holds_out().at_next_noon()
   expect objection(game, "correct basil 3 via digby") == "Basil doesn't trust Digby. Try the Clerk."
-  game.visit(:correct(sent))
+  game.visit(:correct(correction(:basil)))
   expect objection(game, "correct basil 3") == "That correction is already on its way to Basil."
 
   game = game.at_next_noon()
@@ -133,7 +125,7 @@ fn objection(game: Game, line: Str) -> Text {
 }
 
 test "a profile follows a belief to its source, and tallies the versions that could replace it" {
-  var game = small_game()
+  var game = basil_holds_out()
   game.visit(:tell(:basil, :three_geese))
   game.visit(:embellish(:agnes))
   expect profile(game, :basil).lines()[1..] == [
@@ -208,8 +200,8 @@ test "the list of moves has each legal visit in its row, and no others" (number:
 }
 
 test "a profile counts the friends who hold the correction" {
-  var game = small_game().at_next_noon()
-  game.visit(:correct(Correction { listener: :basil, version: :three_geese, messenger: :clerk }))
+  var game = basil_holds_out().at_next_noon()
+  game.visit(:correct(correction(:basil)))
   expect profile(game.at_next_noon(), :clara) == """
     Clara the chemist trusts Basil and Digby.
     "The mayor is presumably a person."

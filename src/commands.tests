@@ -1,10 +1,9 @@
 import random
 import server/scenarios
-import ./fixtures { lane, visit_for }
+import ./fixtures { correction, lane, visit_for }
 import ./game { Game }
 import ./narration
 import ./playing { Exchange, clerk_day_1, gossip_day_1, no_such_name, not_all_names }
-import ./post { Correction }
 import ./round { Errand }
 import ./town { Town }
 
@@ -166,56 +165,44 @@ test "only a visit or end is a step" {
 }
 
 test "tell picks the juiciest version that would work" {
-  var town = lane([:agnes, :basil, :clara, :digby], 2)
-  for who in [Resident.agnes, :clara] { town.character(who).reads_paper = true }
-  var game = Game.new(town)
+  var game = Game.new(lane([:agnes, :basil, :clara, :digby], 2, readers: [:agnes, :clara]))
   game.visit(:embellish(:agnes))
   expect visit_for("tell basil", game) == :tell(:basil, :four_geese)
   expect visit_for("tell digby", game) == :tell(:digby, :three_geese)
 }
 
 test "a tell that can't work is about a version that a friend believes, or else the newest" {
-  var town = lane([:agnes, :basil], 3)
-  for who in [Resident.agnes, :clara] { town.character(who).reads_paper = true }
-  var game = Game.new(town)
+  var game = Game.new(lane([:agnes, :basil], 3, readers: [:agnes, :clara]))
   game.visit(:embellish(:clara))
   expect visit_for("tell basil", game) == :tell(:basil, :three_geese)
   expect visit_for("tell digby", game) == :tell(:digby, :four_geese)
 }
 
 test "with no via, the messenger is the Clerk if trusted, or else the first suitable friend" {
-  var town = lane([:agnes, :basil, :clara], 2)
+  var town =
+    lane([:agnes, :basil, :clara], 2, readers: [], clerk_trusters: [:clara, :digby, :edith])
   for friend in [Resident.digby, :edith] { town.befriend(:basil, friend) }
-  for who in [Resident.clara, :digby, :edith] { town.character(who).trusts_clerk = true }
   (is_clerk_trusted, messenger) = each((true, Messenger.clerk), (false, Messenger.friend(:clara)))
   town.character(:basil).trusts_clerk = is_clerk_trusted
   var game = Game.new(town).at_next_noon()
-  for listener in [Resident.edith, :clara, :digby] {
-    game.visit(:correct(Correction { listener, version: :three_geese, messenger: :clerk }))
-  }
+  for listener in [Resident.edith, :clara, :digby] { game.visit(:correct(correction(listener))) }
 
   expect visit_for("correct basil 3", game.at_next_noon())
-    == :correct(Correction { listener: :basil, version: :three_geese, messenger })
+    == :correct(correction(:basil, via: messenger))
 }
 
 test "with no via, a friend who's about to drop the correction is passed over" {
   is_turned_overnight = each(true, false)
-  var town = lane([:agnes, :clara, :basil, :digby], 3)
-  town.character(:agnes).reads_paper = true
-  for who in [Resident.clara, :digby] { town.character(who).trusts_clerk = true }
+  var town = lane([:agnes, :clara, :basil, :digby], 3, clerk_trusters: [:clara, :digby])
   if is_turned_overnight { town.character(:clara).need = 1 }
   var game = Game.new(town).at_next_noon()
-  for listener in [Resident.clara, :digby] {
-    game.visit(:correct(Correction { listener, version: :three_geese, messenger: :clerk }))
-  }
+  for listener in [Resident.clara, :digby] { game.visit(:correct(correction(listener))) }
 
   // Clara will either catch four geese from Agnes, or swap her "not 3" for the Clerk's "not 4".
   _ = game.end_turn()
   game.visit(:embellish(:agnes))
   _ = game.end_turn()
-  if not is_turned_overnight {
-    game.visit(:correct(Correction { listener: :clara, version: :four_geese, messenger: :clerk }))
-  }
+  if not is_turned_overnight { game.visit(:correct(correction(:clara, :four_geese))) }
 
   expect visit_for("correct basil 3", game) == visit_for("correct basil 3 via digby", game)
 }
@@ -232,5 +219,5 @@ test "every legal visit can be typed" (number: Int) {
 test "a messenger can be typed just as the game prints them" {
   messenger = each([Messenger.clerk] + Resident.all.map(who => Messenger.friend(who)))
   expect read("correct agnes 3 via {narration.messenger_name(messenger)}")
-    == :correct(Correction { listener: :agnes, version: :three_geese, messenger })
+    == :correct(correction(:agnes, via: messenger))
 }

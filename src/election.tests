@@ -1,17 +1,13 @@
 import server/scenarios
-import ./fixtures { lane, no_geese, random_campaign, unwrapped }
+import ./fixtures { correction, lane, no_geese, random_campaign, unwrapped }
 import ./playing { Opening }
-import ./post { Correction }
 import ./town { Town }
 
 test "the report follows each belief back to the Bugle, the Gossip or the Clerk" {
-  var town = lane([:agnes, :basil, :clara], 1)
-  town.character(:agnes).reads_paper = true
-  town.character(:digby).trusts_clerk = true
-  var game = Game.new(town)
+  var game = Game.new(lane([:agnes, :basil, :clara], 1, clerk_trusters: [:digby]))
   game.visit(:tell(:basil, :three_geese))
   _ = game.end_turn()
-  game.visit(:correct(Correction { listener: :digby, version: :three_geese, messenger: :clerk }))
+  game.visit(:correct(correction(:digby)))
   _ = game.end_turn()
   game.visit(:embellish(:agnes))
 

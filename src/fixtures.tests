@@ -2,23 +2,39 @@
 import random
 import ./commands
 import ./game { Game, Visit }
+import ./post { Correction, Messenger }
 import ./record { Conversation, Record, Speaker }
-import ./story { Belief }
+import ./story { Belief, Version }
 import ./town { Need, Resident, Town }
 
 pub const geese: Belief = :believes(:three_geese)
 pub const no_geese: Belief = :denies(:three_geese)
 pub const more_geese: Belief = :believes(:four_geese)
 
-// Each of these residents is friends with the next.
-pub fn lane(residents: [Resident], need: Need) -> Town {
+// Each of these residents is friends with the next. Everyone else is a stranger, though they can
+// still read the paper or trust the Clerk.
+pub fn lane(
+  residents: [Resident],
+  need: Need,
+  readers: [Resident] = [:agnes],
+  clerk_trusters: [Resident] = [],
+) -> Town {
   var town = Town.of_strangers()
   for at, who in residents {
     town.character(who).need = need
     if at > 0 { town.befriend(residents[at - 1], who) }
   }
 
+  for who in readers { town.character(who).reads_paper = true }
+  for who in clerk_trusters { town.character(who).trusts_clerk = true }
   town
+}
+
+// Once Basil is convinced, the story runs on down the lane.
+pub fn basil_holds_out() -> Game {
+  var town = lane([:agnes, :basil, :clara, :digby], 1, clerk_trusters: [:basil])
+  town.character(:basil).need = 2
+  Game.new(town)
 }
 
 // Two lanes lead from Agnes, who reads the paper, and it takes a nudge to start the story down
@@ -26,9 +42,8 @@ pub fn lane(residents: [Resident], need: Need) -> Town {
 // reach.
 pub fn forked_town() -> Town {
   long: List<Resident> = [:henry, :greta, :felix, :edith, :digby, :clara, :basil]
-  var town = lane(long + [:agnes, :irene, :jonah, :kitty, :lloyd, :mabel], 1)
-  town.character(:agnes).reads_paper = true
-  town.character(:digby).trusts_clerk = true
+  var town =
+    lane(long + [:agnes, :irene, :jonah, :kitty, :lloyd, :mabel], 1, clerk_trusters: [:digby])
   for who in [Resident.basil, :irene] { town.character(who).need = 2 }
   town
 }
@@ -47,6 +62,14 @@ pub fn record_of(beliefs: [Belief]) -> Record {
   }
 
   record
+}
+
+pub fn correction(
+  listener: Resident,
+  version: Version = :three_geese,
+  via: Messenger = :clerk,
+) -> Correction {
+  Correction { listener, version, messenger: via }
 }
 
 // Returns the game as each turn ends, and last as it's over. Both sides visit at random.

@@ -1,18 +1,12 @@
 import random
-import ./fixtures { geese, lane, more_geese, no_geese }
+import ./fixtures { correction, lane, more_geese, no_geese }
 import ./post { Messenger }
 import ./town { Need }
 
 // Agnes reads the paper, and everyone in her lane but Clara trusts the Clerk.
-fn small_game(need: Need) -> Game {
-  var town = lane([:agnes, :basil, :clara, :digby, :edith], need)
-  town.character(:agnes).reads_paper = true
-  for who in [Resident.agnes, :basil, :digby, :edith] { town.character(who).trusts_clerk = true }
-  Game.new(town)
-}
-
-fn correction(listener: Resident, messenger: Messenger = :clerk) -> Visit {
-  :correct(Correction { listener, version: :three_geese, messenger })
+fn trusting_lane(need: Need) -> Game {
+  residents: List<Resident> = [:agnes, :basil, :clara, :digby, :edith]
+  Game.new(lane(residents, need, clerk_trusters: residents.filter(who => who != :clara)))
 }
 
 fn Game.skip(edit self, turns: Int) {
@@ -20,51 +14,52 @@ fn Game.skip(edit self, turns: Int) {
 }
 
 test "a nudge is worth one friend" {
-  var game = small_game(2)
+  var game = trusting_lane(2)
   expect game.visit(:tell(:clara, :three_geese)) fails :too_few_voices(_, _)
   expect game.visit(:tell(:agnes, :three_geese)) fails :not_open(_)
   expect game.visit(:tell(:basil, :four_geese)) fails :not_invented(_)
   game.visit(:tell(:basil, :three_geese))
   expect game.record.trail(:basil).map(talk => talk.speaker) == [:friend(:agnes, 0), :paper]
-  expect small_game(3).refusal(:tell(:basil, :three_geese)) is some(:too_few_voices(_, _))
-  expect small_game(1).refusal(:tell(:clara, :three_geese)) is some(:too_few_voices(_, _))
+  expect trusting_lane(3).refusal(:tell(:basil, :three_geese)) is some(:too_few_voices(_, _))
+  expect trusting_lane(1).refusal(:tell(:clara, :three_geese)) is some(:too_few_voices(_, _))
 }
 
 test "each role has its own visits, and unused ones aren't saved up" {
-  var game = small_game(2)
+  var game = trusting_lane(2)
   game.skip(2)
-  expect game.visit(correction(:agnes)) fails :wrong_role
+  expect game.visit(:correct(correction(:agnes))) fails :wrong_role
   for who in [Resident.basil, :clara] { game.visit(:tell(who, :three_geese)) }
   expect game.visit(:tell(:digby, :three_geese)) fails :no_visits_left
 
   game.skip(1)
   expect game.visit(:embellish(:agnes)) fails :wrong_role
-  for who in [Resident.agnes, :basil, :digby] { game.visit(correction(who)) }
-  expect game.visit(correction(:edith)) fails :no_visits_left
+  for who in [Resident.agnes, :basil, :digby] { game.visit(:correct(correction(who))) }
+  expect game.visit(:correct(correction(:edith))) fails :no_visits_left
 }
 
 test "a correction arrives at noon the next day, and its listener can then carry it on" {
-  var game = small_game(2)
+  var game = trusting_lane(2)
   game.skip(1)
-  game.visit(correction(:basil))
-  expect game.visit(correction(:basil)) fails :already_sent(_)
-  expect game.visit(correction(:clara)) fails :untrusted_messenger(_)
-  expect game.visit(correction(:clara, :friend(:basil))) fails :unwilling_messenger(_)
+  game.visit(:correct(correction(:basil)))
+  expect game.visit(:correct(correction(:basil))) fails :already_sent(_)
+  expect game.visit(:correct(correction(:clara))) fails :untrusted_messenger(_)
+  passed_on = correction(:clara, via: :friend(:basil))
+  expect game.visit(:correct(passed_on)) fails :unwilling_messenger(_)
 
   game.skip(1)
   expect game.belief(:basil) == :unconvinced
   game.skip(1)
   expect game.belief(:basil) == no_geese
-  expect game.visit(correction(:basil)) fails :knows_already(_)
-  game.visit(correction(:clara, :friend(:basil)))
+  expect game.visit(:correct(correction(:basil))) fails :knows_already(_)
+  game.visit(:correct(passed_on))
 }
 
 test "two corrections can be on the road to one listener, if they name different versions" {
-  var game = small_game(3)
+  var game = trusting_lane(3)
   game.visit(:embellish(:agnes))
   game.skip(1)
-  second = Correction { listener: :agnes, version: :four_geese, messenger: :clerk }
-  game.visit(correction(:agnes))
+  second = correction(:agnes, :four_geese)
+  game.visit(:correct(correction(:agnes)))
   game.visit(:correct(second))
   expect game.visit(:correct(second)) fails :already_sent(:agnes)
 
@@ -73,9 +68,9 @@ test "two corrections can be on the road to one listener, if they name different
 }
 
 test "an embellishment dodges a correction that's on the road" {
-  var game = small_game(2)
+  var game = trusting_lane(2)
   game.skip(1)
-  game.visit(correction(:agnes))
+  game.visit(:correct(correction(:agnes)))
   game.skip(1)
   game.visit(:embellish(:agnes))
   expect game.end_turn().deliveries.map(delivery => delivery.outcome) == [:missed(:four_geese)]
@@ -83,7 +78,7 @@ test "an embellishment dodges a correction that's on the road" {
 }
 
 test "the story can be embellished three times, and only to a believer" {
-  var game = small_game(3)
+  var game = trusting_lane(3)
   expect game.visit(:embellish(:basil)) fails :not_a_believer(_)
   for _ in 0..3 {
     game.visit(:embellish(:agnes))
@@ -94,9 +89,9 @@ test "the story can be embellished three times, and only to a believer" {
 }
 
 test "the last corrections arrive before the vote, and the Gossip can't answer them" {
-  var game = small_game(2)
+  var game = trusting_lane(2)
   game.skip(13)
-  game.visit(correction(:agnes))
+  game.visit(:correct(correction(:agnes)))
   game.skip(1)
   expect not game.is_over()
   expect game.visit(:embellish(:agnes)) fails :no_visits_left

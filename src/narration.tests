@@ -1,5 +1,5 @@
 import server/scenarios
-import ./fixtures { lane, random_campaign, unwrapped }
+import ./fixtures { correction, lane, random_campaign, unwrapped }
 import ./playing { clerk_day_1, clerk_day_2 }
 import ./post { Outcome }
 
@@ -9,17 +9,13 @@ fn end_turn(edit game: Game) -> Text {
 }
 
 test "a day is told as it happened" {
-  var town = lane([:agnes, :basil, :clara], 1)
-  town.character(:agnes).reads_paper = true
-  for who in [Resident.agnes, :basil, :digby] { town.character(who).trusts_clerk = true }
+  town = lane([:agnes, :basil, :clara], 1, clerk_trusters: [:agnes, :basil, :digby])
   var game = Game.new(town)
   game.visit(:tell(:basil, :three_geese))
   expect visit(game, :tell(:basil, :three_geese)).contains("steers Agnes toward Basil")
   expect end_turn(edit game) == ""
 
-  for listener in [Resident.agnes, :basil, :digby] {
-    game.visit(:correct(Correction { listener, version: :three_geese, messenger: :clerk }))
-  }
+  for listener in [Resident.agnes, :basil, :digby] { game.visit(:correct(correction(listener))) }
 
   expect end_turn(edit game)
     == "Overnight, the story travels by itself. - 3 geese: Clara (from Basil)."
@@ -35,8 +31,7 @@ test "a day is told as it happened" {
 }
 
 fn basil_arrives(outcome: Outcome) -> Text {
-  correction = Correction { listener: :agnes, version: :four_geese, messenger: :friend(:basil) }
-  arrival(Delivery { correction, outcome })
+  arrival(Delivery { correction: correction(:agnes, :four_geese, via: :friend(:basil)), outcome })
 }
 
 test basil_arrives {
@@ -49,15 +44,13 @@ test basil_arrives {
 }
 
 test "a correction is reported as lost when the Gossip turns its messenger" {
-  var town = lane([:agnes, :basil], 3)
-  town.character(:agnes).reads_paper = true
-  town.character(:basil).trusts_clerk = true
+  var town = lane([:agnes, :basil], 3, clerk_trusters: [:basil])
   town.character(:basil).need = 2
   var game = Game.new(town).at_next_noon()
-  game.visit(:correct(Correction { listener: :basil, version: :three_geese, messenger: :clerk }))
+  game.visit(:correct(correction(:basil)))
   game = game.at_next_noon()
 
-  sent = Correction { listener: :agnes, version: :three_geese, messenger: :friend(:basil) }
+  sent = correction(:agnes, via: :friend(:basil))
   game.visit(:correct(sent))
   expect unwrapped(visit(game, :correct(sent)))
     == `- A correction sets out for Agnes the baker, carried by Basil: "The mayor is not 3 geese."`
@@ -144,9 +137,7 @@ test "a bulletin says who is forewarned or forgets a correction, just when they 
 }
 
 test "each embellishment announces its own version" {
-  var town = lane([:agnes], 1)
-  town.character(:agnes).reads_paper = true
-  var game = Game.new(town)
+  var game = Game.new(lane([:agnes], 1))
   for geese in ["FOUR", "FIVE", "TWELVE"] {
     game.visit(:embellish(:agnes))
     expect unwrapped(visit(game, :embellish(:agnes))).contains("The mayor is {geese} geese")

@@ -48,7 +48,6 @@ test "looking further ahead wins more towns" {
 
 test "the Gossip picks the listener who sets off a cascade" {
   var town = lane([:basil, :agnes, :clara, :digby, :edith, :felix], 1)
-  town.character(:agnes).reads_paper = true
   for who in [Resident.basil, :clara] { town.character(who).need = 2 }
   expect plan(Game.new(town), :normal)[0] == :tell(:clara, :three_geese)
 }
@@ -66,9 +65,7 @@ test "in either role, hard does better than normal against a normal opponent" {
 }
 
 test "the Clerk gets ahead of a cascade before chasing it" {
-  var town = lane([:agnes, :basil, :clara, :digby, :edith, :felix], 1)
-  town.character(:agnes).reads_paper = true
-  for who in [Resident.agnes, :digby] { town.character(who).trusts_clerk = true }
+  town = lane([:agnes, :basil, :clara, :digby, :edith, :felix], 1, clerk_trusters: [:agnes, :digby])
   expect plan(Game.new(town).at_next_noon(), :normal)[0] is :correct(sent)
     and sent.listener == :digby
 }

@@ -1,10 +1,10 @@
-import ./fixtures { geese, lane, more_geese, no_geese, record_of }
+import ./fixtures { correction, geese, lane, more_geese, no_geese, record_of }
 
 // Basil brings Agnes the correction to the first version.
 fn basil_calls(agnes: Belief, basil: Belief) -> (Outcome, Belief) {
   var record = record_of([agnes, basil])
-  correction = Correction { listener: :agnes, version: :three_geese, messenger: :friend(:basil) }
-  outcome = deliver(lane([:agnes, :basil], 1), edit record, correction, 2)
+  carried = correction(:agnes, via: :friend(:basil))
+  outcome = deliver(lane([:agnes, :basil], 1), edit record, carried, 2)
   (outcome, record.belief(:agnes))
 }
 
@@ -16,8 +16,7 @@ expect basil_calls(more_geese, no_geese) == (:missed(:four_geese), more_geese)
 expect basil_calls(geese, more_geese) == (:messenger_turned, geese)
 
 test "a messenger has to be trusted, and to hold the same correction" {
-  var town = lane([:agnes, :basil, :clara], 1)
-  town.character(:basil).trusts_clerk = true
+  town = lane([:agnes, :basil, :clara], 1, clerk_trusters: [:basil])
   record = record_of([no_geese])
   expect messengers(town, record, :basil, :three_geese) == [:clerk, :friend(:agnes)]
   expect messengers(town, record, :basil, :four_geese) == [:clerk]
@@ -25,19 +24,18 @@ test "a messenger has to be trusted, and to hold the same correction" {
 }
 
 test "corrections arrive in the order that they were sent" {
-  var town = Town.of_strangers(), record = record_of([geese])
-  town.character(:agnes).trusts_clerk = true
-  first = Correction { listener: :agnes, version: :four_geese, messenger: :clerk }
-  second = Correction { ..first, version: :three_geese }
-  outcomes = deliver_all(town, edit record, [first, second], 2).map(delivery => delivery.outcome)
+  town = lane([:agnes], 2, clerk_trusters: [:agnes])
+  var record = record_of([geese])
+  sent = [correction(:agnes, :four_geese), correction(:agnes, :three_geese)]
+  outcomes = deliver_all(town, edit record, sent, 2).map(delivery => delivery.outcome)
   expect outcomes == [:missed(:three_geese), :recanted] and record.belief(:agnes) == no_geese
 }
 
 test "a messenger who takes another correction on the way loses the one that they carry" {
-  var town = lane([:agnes, :basil], 1), record = record_of([geese, no_geese])
-  town.character(:basil).trusts_clerk = true
-  displacing = Correction { listener: :basil, version: :four_geese, messenger: :clerk }
-  carried = Correction { listener: :agnes, version: :three_geese, messenger: :friend(:basil) }
+  town = lane([:agnes, :basil], 1, clerk_trusters: [:basil])
+  var record = record_of([geese, no_geese])
+  displacing = correction(:basil, :four_geese)
+  carried = correction(:agnes, via: :friend(:basil))
   (corrections, belief) = each(([displacing, carried], geese), ([carried, displacing], no_geese))
   _ = deliver_all(town, edit record, corrections, 2)
   expect record.belief(:agnes) == belief and record.belief(:basil) == :denies(:four_geese)

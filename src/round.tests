@@ -3,11 +3,7 @@ import ./fixtures { lane, unwrapped }
 import ./playing { clerk_day_2, gossip_day_1, same_as_lines }
 
 // Agnes reads the paper, and it takes a nudge to move the story to each next house.
-fn first_morning() -> Game {
-  var town = lane([:agnes, :basil, :clara, :digby], 2)
-  town.character(:agnes).reads_paper = true
-  Game.new(town)
-}
+fn first_morning() -> Game { Game.new(lane([:agnes, :basil, :clara, :digby], 2)) }
 
 fn tell(residents: [Resident]) -> List<Visit> {
   Round { residents, errand: :tell(none) }.plan(first_morning())
@@ -24,9 +20,7 @@ test "a round is refused for the first visit that can't be made" {
 }
 
 test "a default version depends on the visits before it" {
-  var town = lane([:agnes, :basil, :clara, :digby], 2)
-  for who in [Resident.agnes, :digby] { town.character(who).reads_paper = true }
-  var game = Game.new(town)
+  var game = Game.new(lane([:agnes, :basil, :clara, :digby], 2, readers: [:agnes, :digby]))
   game.visit(:embellish(:agnes))
   game = game.at_next_noon()
   _ = game.end_turn()

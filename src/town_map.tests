@@ -1,12 +1,9 @@
-import ./fixtures { lane, random_campaign }
-import ./post { Correction }
+import ./fixtures { correction, lane, random_campaign }
 
 test "the map shows each kind of line and belief" {
-  var town = lane([:felix, :agnes, :greta, :clara, :basil], 3)
-  town.character(:agnes).reads_paper = true
-  town.character(:basil).trusts_clerk = true
+  town = lane([:felix, :agnes, :greta, :clara, :basil], 3, clerk_trusters: [:basil])
   var game = Game.new(town).at_next_noon()
-  game.visit(:correct(Correction { listener: :basil, version: :three_geese, messenger: :clerk }))
+  game.visit(:correct(correction(:basil)))
   expect draw(game.at_next_noon()).lines()[..4] == [
     "  Agnes:3         Basil:3* ------ Clara:3         Digby:2         Edith:2",
     "  3 GEESE  `-.    (not 3)     .-'",
