@@ -1,7 +1,8 @@
 import random
 import server/scenarios
 import ./fixtures {
-  basil_holds_out, clerk_decisions, correction, forked_town, random_campaign, unwrapped, visit_for,
+  basil_holds_out, clerk_decisions, correction, draw_form, forked_town, random_campaign, unwrapped,
+  visit_for,
 }
 import ./game { Visit }
 import ./playing { clerk_day_2, easy_town_1 }
@@ -99,29 +100,26 @@ test "both sides are shown the map, the count and every correction on the road" 
 
 test "a refusal gives the real reason" {
   var game = basil_holds_out().at_next_noon()
-  expect objection(game, "correct basil 3 via digby") == "Basil doesn't trust Digby. Try the Clerk."
+  expect refusal_of(game, "correct basil 3 via digby")
+    == "Basil doesn't trust Digby. Try the Clerk."
   game.visit(:correct(correction(:basil)))
-  expect objection(game, "correct basil 3") == "That correction is already on its way to Basil."
+  expect refusal_of(game, "correct basil 3") == "That correction is already on its way to Basil."
 
   game = game.at_next_noon()
-  expect objection(game, "correct basil 3") == "Basil already holds that correction."
-  expect objection(game, "correct clara 3 via clerk") == "Clara doesn't trust the Clerk. Try Basil."
+  expect refusal_of(game, "correct basil 3") == "Basil already holds that correction."
+  expect refusal_of(game, "correct clara 3 via clerk")
+    == "Clara doesn't trust the Clerk. Try Basil."
 
   _ = game.end_turn()
-  expect objection(game, "tell basil 3")
+  expect refusal_of(game, "tell basil 3")
     == "Basil has had the correction to that version. Another one might work."
   for _ in 0..2 { game.visit(:embellish(:agnes)) }
-  expect objection(game, "embellish agnes") == "You have no visits left today."
+  expect refusal_of(game, "embellish agnes") == "You have no visits left today."
 
   game = game.at_next_noon()
   _ = game.end_turn()
   game.visit(:embellish(:agnes))
-  expect objection(game, "embellish agnes") == "No more geese will fit in the coat."
-}
-
-fn objection(game: Game, line: Str) -> Text {
-  visit = visit_for(line, game)
-  explain(game, game.refusal(visit) else panic("the visit is allowed"))
+  expect refusal_of(game, "embellish agnes") == "No more geese will fit in the coat."
 }
 
 test "a profile follows a belief to its source, and tallies the versions that could replace it" {
@@ -231,8 +229,8 @@ test "if any messenger would get through, so does the one that the game picks or
       expect not report.contains("never hears")
 
       // Nobody can be their own messenger, so this is refused with a suggestion.
-      refusal = unwrapped(objection(game, "{line} via {sent.listener.name}"))
-      expect refusal.cut_text("Try ").1 is some(suggested)
+      expect refusal_of(game, "{line} via {sent.listener.name}") is some(refusal)
+        and unwrapped(refusal).cut_text("Try ").1 is some(suggested)
         and report.contains("from {suggested.trim_suffix(".")}")
     }
   }
@@ -317,12 +315,8 @@ test "a refusal's reason is true as things stand, or after just the visits that 
 ) {
   var rng = random.new(number)
   for game in turn_starts(number) {
-    // The command is like some legal one, with or without its version or messenger.
-    example = commands.spell(rng.choice(game.legal_visits()) else continue)
-    words = example.words().list()
-    required = if words[0] == "correct" { 3 } else { 2 }
-    ending = (if rng.below(2) == 0 { words[2..required] } else { words[2..] }).join(" ")
-    :act(:visits(round)) = commands.parse("{words[0]} {words[1]} {ending}") else panic("a visit")
+    form = draw_form(game, edit rng) else continue
+    :act(:visits(round)) = commands.parse(form.line("agnes")) else panic("that's a visit")
     (version, via): (Version?, Messenger) = match round.errand {
       :tell(named) => (named, :clerk)
       :embellish => (none, :clerk)
@@ -333,7 +327,7 @@ test "a refusal's reason is true as things stand, or after just the visits that 
     while after.visits_left() > 0 {
       var open = List<Resident>()
       for who in Resident.all {
-        alone = "{words[0]} {who.name} {ending}"
+        alone = form.line(who.name)
         reason = refusal_of(after, alone) else {
           open.push(who)
           continue
@@ -350,12 +344,12 @@ test "a refusal's reason is true as things stand, or after just the visits that 
           "Suppose you had just visited {names(earlier)}.\n"
         }
 
-        expect refusal_of(game, "{words[0]} {typed} {who.name} {ending}")
+        expect refusal_of(game, form.line("{typed} {who.name}"))
           == "{supposition}{reason}\nThat rules out the visit to {who.title}, so none of these was made."
       }
 
       next = rng.choice(open) else break
-      after.visit(visit_for("{words[0]} {next.name} {ending}", after))
+      after.visit(visit_for(form.line(next.name), after))
       earlier.push(next)
     }
   }

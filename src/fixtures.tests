@@ -1,5 +1,5 @@
 // Towns and games for the other tests.
-import random
+import random { Rng }
 import ./commands
 import ./game { Game, Visit }
 import ./post { Correction, Messenger }
@@ -108,6 +108,21 @@ pub fn visit_for(line: Str, game: Game) -> Visit {
   :act(:visits(round)) = commands.parse(line) else panic("that isn't a visit")
   [who] = round.residents else panic("that's several visits")
   round.errand.visit_to(who, game)
+}
+
+// A visit command without its names.
+pub data CommandForm { verb: Text, ending: Text }
+
+pub fn CommandForm.line(self, names: Str) -> Text { "{@verb} {names} {@ending}" }
+
+// Draws the form of some legal visit, with or without its version or messenger. Returns none if
+// nobody can be visited.
+pub fn draw_form(game: Game, edit rng: Rng) -> CommandForm? {
+  example = commands.spell(try rng.choice(game.legal_visits()))
+  words = example.words().list()
+  required = if words[0] == "correct" { 3 } else { 2 }
+  ending = if rng.below(2) == 0 { words[2..required] } else { words[2..] }
+  CommandForm { verb: words[0], ending: ending.join(" ") }
 }
 
 // Puts the text on one line, so that wrapping doesn't matter.

@@ -5,7 +5,7 @@ import server/scenarios
 import ./advice
 import ./commands { Mistake }
 import ./election
-import ./fixtures { visit_for }
+import ./fixtures { CommandForm, draw_form, visit_for }
 import ./game { Game, Visit }
 import ./help
 import ./narration
@@ -52,27 +52,20 @@ fn Script.pay(edit self, visit: Visit) {
 
 // A command with one name or more, and what its visits would do if they were typed one to a line.
 data DrawnRound {
-  verb: Text,
+  form: CommandForm,
   names: List<Text> = [],
-  ending: Text,
   residents: List<Resident> = [],
   visits: List<Visit> = [],
   after: Game,
 }
 
-fn DrawnRound.line(self) -> Text { "{@verb} {@names.join(" ")} {@ending}" }
+fn DrawnRound.line(self) -> Text { @form.line(@names.join(" ")) }
 
-fn DrawnRound.next_visit(self, who: Resident) -> Visit {
-  visit_for("{@verb} {who.name} {@ending}", @after)
-}
+fn DrawnRound.next_visit(self, who: Resident) -> Visit { visit_for(@form.line(who.name), @after) }
 
 // Draws a command whose visits are all legal, or returns none if nobody can be visited.
 fn Script.draw_round(edit self) -> DrawnRound? {
-  example = commands.spell(try @rng.choice(@game.legal_visits()))
-  words = example.words().list()
-  required = if words[0] == "correct" { 3 } else { 2 }
-  ending = if @rng.below(2) == 0 { words[2..required] } else { words[2..] }
-  var round = DrawnRound { verb: words[0], ending: ending.join(" "), after: @game }
+  var round = DrawnRound { form: try draw_form(@game, edit @rng), after: @game }
   for _ in 0..2 + @rng.below(2) {
     open = Resident.all.filter(who => round.after.refusal(round.next_visit(who)) is none)
     who = @rng.choice(open) else break
@@ -98,7 +91,7 @@ fn Script.overreach(edit self) {
     @print("You have only {left} left today, so none of these was made.")
   } else {
     reason = advice.explain(round.after, refusal)
-    alone = @game.refusal(visit_for("{round.verb} {who.name} {round.ending}", @game))
+    alone = @game.refusal(visit_for(round.form.line(who.name), @game))
     if alone.map(objection => advice.explain(@game, objection)) != reason {
       @print("Suppose you had just visited {prose.names(round.residents)}.")
     }
