@@ -2,6 +2,7 @@
 import random { Rng }
 import ./commands
 import ./game { Game, Visit }
+import ./narration
 import ./post { Correction, Messenger }
 import ./record { Conversation, Record, Speaker }
 import ./story { Belief, Version }
@@ -87,6 +88,16 @@ pub fn random_campaign(number: Int) -> List<Game> {
   stages + [game]
 }
 
+// Returns the game as each turn but the first starts in a random campaign, and as it's over.
+pub fn turn_starts(number: Int) -> List<Game> {
+  var games = random_campaign(number)
+  for edit game in games {
+    if not game.is_over() { _ = game.end_turn() }
+  }
+
+  games
+}
+
 // Returns the game just before each of the Clerk's visits in a random campaign.
 pub fn clerk_decisions(number: Int) -> List<Game> {
   stages = random_campaign(number)
@@ -108,6 +119,15 @@ pub fn visit_for(line: Str, game: Game) -> Visit {
   :act(:visits(round)) = commands.parse(line) else panic("that isn't a visit")
   [who] = round.residents else panic("that's several visits")
   round.errand.visit_to(who, game)
+}
+
+// Types a correction, pays no more visits, and returns what the next noon's bulletin says of it.
+pub fn noon_report(take game: Game, line: Str) -> Text {
+  visit = visit_for(line, game)
+  game.visit(visit)
+  _ = game.end_turn()
+  news = game.end_turn()
+  unwrapped(narration.bulletin(game, news).last() else panic("a correction was due"))
 }
 
 // A visit command without its names.

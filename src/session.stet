@@ -7,6 +7,7 @@ import ./game { Game, Role, Visit }
 import ./help
 import ./narration
 import ./opponent { Level }
+import ./refusals
 import ./rehearsal { Rehearsal, Step }
 import ./round { Round }
 import ./town_map
@@ -88,7 +89,7 @@ fn prompt(game: Game) -> Text {
 // Says why, and returns none, if any of the visits can't be made.
 fn plan_round(game: Game, round: Round) -> List<Visit>? {
   visits = round.plan(game) catch refused {
-    Console.print(advice.explain_round(game, round, refused))
+    Console.print(refusals.explain_round(game, round, refused))
     return none
   }
 

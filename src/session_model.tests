@@ -13,6 +13,7 @@ import ./opponent { Level }
 import ./playing { Opening, not_rehearsing, votes_are_in }
 import ./post { Correction }
 import ./prose
+import ./refusals
 import ./rehearsal { Step }
 import ./session { Seat }
 import ./story { Version }
@@ -90,9 +91,9 @@ fn Script.overreach(edit self) {
     left = @game.visits_left().with_noun("visit", "visits")
     @print("You have only {left} left today, so none of these was made.")
   } else {
-    reason = advice.explain(round.after, refusal)
+    reason = refusals.explain(round.after, refusal)
     alone = @game.refusal(visit_for(round.form.line(who.name), @game))
-    if alone.map(objection => advice.explain(@game, objection)) != reason {
+    if alone.map(objection => refusals.explain(@game, objection)) != reason {
       @print("Suppose you had just visited {prose.names(round.residents)}.")
     }
 
@@ -132,7 +133,7 @@ fn Script.dawdle(edit self) {
 
   for visit in visits {
     if @game.refusal(visit) is some(refusal) {
-      reason: Text = if is_over { votes_are_in } else { advice.explain(@game, refusal) }
+      reason: Text = if is_over { votes_are_in } else { refusals.explain(@game, refusal) }
       lines.push((commands.spell(visit), reason))
     }
   }
@@ -153,7 +154,7 @@ fn Script.false_starts(self, visits: [Visit]) -> List<(Text, Text)> {
   real = @set_aside else @game
   for visit in visits {
     if real.refusal(visit) is some(refusal) {
-      lines.push(("try {commands.spell(visit)}", advice.explain(real, refusal)))
+      lines.push(("try {commands.spell(visit)}", refusals.explain(real, refusal)))
     }
   }
 
