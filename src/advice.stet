@@ -60,10 +60,8 @@ pub fn moves(game: Game) -> Text {
 
 // The list leaves out "via", so this is what the messenger whom the game picks would achieve.
 fn effect(game: Game, listener: Resident, version: Version) -> Text {
-  messenger = game.best_messenger(listener, version) else panic("a legal correction has one")
-  outcome = game.prospect(Correction { listener, version, messenger })
-    else panic("any willing messenger can carry a legal correction")
-
+  best = game.best_messenger(listener, version) else panic("a legal correction has one")
+  outcome = best.prospect else panic("any willing messenger can carry a legal correction")
   match outcome {
     :recanted => "cures"
     :forewarned => "forewarns"

@@ -385,17 +385,29 @@ pub fn Game.at_next_noon(take self) -> Game {
 
 // What would become of a correction if it were sent now and nobody paid another visit. It's none if
 // the correction can't be sent.
-pub fn Game.prospect(self, sent: Correction) -> Outcome? {
+fn Game.prospect(self, sent: Correction) -> Outcome? {
   var trial = copy self
   trial.visit(:correct(sent)) catch _ { return none }
+
+  // Only the Clerk can have sent it, so ending this turn brings the night, and ending the Gossip's
+  // brings the noon when it arrives.
   _ = trial.end_turn()
-  trial.end_turn().deliveries[@on_the_road.size].outcome
+  deliveries = trial.end_turn().deliveries
+
+  // Corrections arrive in the order sent, so it comes just after those already on the road.
+  deliveries[@on_the_road.size].outcome
 }
 
+// A messenger, and what `Game.prospect` says of the correction if they carry it.
+pub data MessengerChoice { messenger: Messenger, prospect: Outcome? }
+
 // The first messenger who would get through, or failing that, the first who would set out.
-pub fn Game.best_messenger(self, listener: Resident, version: Version) -> Messenger? {
+pub fn Game.best_messenger(self, listener: Resident, version: Version) -> MessengerChoice? {
   willing = post.messengers(@town, @record, listener, version)
-  willing.first_where(
-    messenger => @prospect(Correction { listener, version, messenger }) != :messenger_turned
-  ) else willing.first()
+  for messenger in willing {
+    prospect = @prospect(Correction { listener, version, messenger })
+    if prospect != :messenger_turned { return MessengerChoice { messenger, prospect } }
+  }
+
+  MessengerChoice { messenger: try willing.first(), prospect: :messenger_turned }
 }

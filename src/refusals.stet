@@ -23,9 +23,11 @@ pub fn explain(game: Game, refusal: Refusal) -> Text {
     :no_embellishments_left => "No more geese will fit in the coat."
     :knows_already(who) => "{who.title} already holds that correction."
     :already_sent(who) => "That correction is already on its way to {who.title}."
-    :untrusted_messenger(sent) => "{sent.listener.title} doesn't trust {messenger_name(sent.messenger)}. {alternatives(game, sent)}"
-    :unwilling_messenger(sent) =>
-      "{messenger_name(sent.messenger)} doesn't hold that correction. {alternatives(game, sent)}"
+    :untrusted_messenger(sent) =>
+      "{sent.listener.title} doesn't trust {messenger_name(sent.messenger)}. "
+        + messenger_advice(game, sent)
+    :unwilling_messenger(sent) => "{messenger_name(sent.messenger)} doesn't hold that correction. "
+      + messenger_advice(game, sent)
   })
 }
 
@@ -45,10 +47,11 @@ pub fn explain_round(game: Game, round: Round, refused: Refused) -> Text {
   "Suppose you had just visited {names(refused.earlier)}.\n{reply}"
 }
 
-fn alternatives(game: Game, sent: Correction) -> Text {
-  if game.best_messenger(sent.listener, sent.version) is some(messenger) {
-    name = messenger_name(messenger)
-    is_lost = game.prospect(Correction { ..sent, messenger }) == :messenger_turned
+// Names the messenger whom `correct` would pick, or says how to get one if there's nobody.
+fn messenger_advice(game: Game, sent: Correction) -> Text {
+  if game.best_messenger(sent.listener, sent.version) is some(best) {
+    name = messenger_name(best.messenger)
+    is_lost = best.prospect == :messenger_turned
     return if is_lost { "{name} could carry it, but it would get lost." } else { "Try {name}." }
   }
 

@@ -106,7 +106,7 @@ pub fn Errand.visit_to(self, who: Resident, game: Game) -> Visit {
     :embellish => :embellish(who)
     :correct(version, via) => {
       // If nobody can carry it, the game refuses the Clerk and says why.
-      messenger: Messenger = via else game.best_messenger(who, version) else :clerk
+      messenger: Messenger = via else game.best_messenger(who, version)?.messenger else :clerk
       :correct(Correction { listener: who, version, messenger })
     }
   }
