@@ -1,6 +1,6 @@
 import random
 import server/scenarios
-import ./fixtures { correction, lane, visit_for }
+import ./fixtures { correction, visit_for }
 import ./game { Game }
 import ./narration
 import ./playing { Exchange, clerk_day_1, gossip_day_1, no_such_name, not_all_names }
@@ -162,49 +162,6 @@ test "only a visit or end is a step" {
   for line in ["map", "who agnes", "quit", "try", "try end", "back", "keep", "drop"] {
     expect parse("try {line}") fails :not_a_step
   }
-}
-
-test "tell picks the juiciest version that would work" {
-  var game = Game.new(lane([:agnes, :basil, :clara, :digby], 2, readers: [:agnes, :clara]))
-  game.visit(:embellish(:agnes))
-  expect visit_for("tell basil", game) == :tell(:basil, :four_geese)
-  expect visit_for("tell digby", game) == :tell(:digby, :three_geese)
-}
-
-test "a tell that can't work is about a version that a friend believes, or else the newest" {
-  var game = Game.new(lane([:agnes, :basil], 3, readers: [:agnes, :clara]))
-  game.visit(:embellish(:clara))
-  expect visit_for("tell basil", game) == :tell(:basil, :three_geese)
-  expect visit_for("tell digby", game) == :tell(:digby, :four_geese)
-}
-
-test "with no via, the messenger is the Clerk if trusted, or else the first suitable friend" {
-  var town =
-    lane([:agnes, :basil, :clara], 2, readers: [], clerk_trusters: [:clara, :digby, :edith])
-  for friend in [Resident.digby, :edith] { town.befriend(:basil, friend) }
-  (is_clerk_trusted, messenger) = each((true, Messenger.clerk), (false, Messenger.friend(:clara)))
-  town.character(:basil).trusts_clerk = is_clerk_trusted
-  var game = Game.new(town).at_next_noon()
-  for listener in [Resident.edith, :clara, :digby] { game.visit(:correct(correction(listener))) }
-
-  expect visit_for("correct basil 3", game.at_next_noon())
-    == :correct(correction(:basil, via: messenger))
-}
-
-test "with no via, a friend who's about to drop the correction is passed over" {
-  is_turned_overnight = each(true, false)
-  var town = lane([:agnes, :clara, :basil, :digby], 3, clerk_trusters: [:clara, :digby])
-  if is_turned_overnight { town.character(:clara).need = 1 }
-  var game = Game.new(town).at_next_noon()
-  for listener in [Resident.clara, :digby] { game.visit(:correct(correction(listener))) }
-
-  // Clara will either catch four geese from Agnes, or swap her "not 3" for the Clerk's "not 4".
-  _ = game.end_turn()
-  game.visit(:embellish(:agnes))
-  _ = game.end_turn()
-  if not is_turned_overnight { game.visit(:correct(correction(:clara, :four_geese))) }
-
-  expect visit_for("correct basil 3", game) == visit_for("correct basil 3 via digby", game)
 }
 
 test "every legal visit can be typed" (number: Int) {

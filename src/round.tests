@@ -1,5 +1,5 @@
 import server/scenarios
-import ./fixtures { lane, unwrapped }
+import ./fixtures { correction, lane, unwrapped, visit_for }
 import ./playing { clerk_day_2, gossip_day_1, same_as_lines }
 
 // Agnes reads the paper, and it takes a nudge to move the story to each next house.
@@ -19,6 +19,20 @@ test "a round is refused for the first visit that can't be made" {
   expect tell([:basil, :clara, :digby]) fails Refused { who: :digby, reason: :no_visits_left, .. }
 }
 
+test "tell picks the juiciest version that would work" {
+  var game = Game.new(lane([:agnes, :basil, :clara, :digby], 2, readers: [:agnes, :clara]))
+  game.visit(:embellish(:agnes))
+  expect visit_for("tell basil", game) == :tell(:basil, :four_geese)
+  expect visit_for("tell digby", game) == :tell(:digby, :three_geese)
+}
+
+test "a tell that can't work is about a version that a friend believes, or else the newest" {
+  var game = Game.new(lane([:agnes, :basil], 3, readers: [:agnes, :clara]))
+  game.visit(:embellish(:clara))
+  expect visit_for("tell basil", game) == :tell(:basil, :three_geese)
+  expect visit_for("tell digby", game) == :tell(:digby, :four_geese)
+}
+
 test "a default version depends on the visits before it" {
   var game = Game.new(lane([:agnes, :basil, :clara, :digby], 2, readers: [:agnes, :digby]))
   game.visit(:embellish(:agnes))
@@ -29,6 +43,35 @@ test "a default version depends on the visits before it" {
   expect Round { residents: [:clara], errand }.plan(game) == [:tell(:clara, :three_geese)]
   expect Round { residents: [:basil, :clara], errand }.plan(game)
     == [:tell(:basil, :four_geese), :tell(:clara, :four_geese)]
+}
+
+test "with no via, the messenger is the Clerk if trusted, or else the first suitable friend" {
+  var town =
+    lane([:agnes, :basil, :clara], 2, readers: [], clerk_trusters: [:clara, :digby, :edith])
+  for friend in [Resident.digby, :edith] { town.befriend(:basil, friend) }
+  (is_clerk_trusted, messenger) = each((true, Messenger.clerk), (false, Messenger.friend(:clara)))
+  town.character(:basil).trusts_clerk = is_clerk_trusted
+  var game = Game.new(town).at_next_noon()
+  for listener in [Resident.edith, :clara, :digby] { game.visit(:correct(correction(listener))) }
+
+  expect visit_for("correct basil 3", game.at_next_noon())
+    == :correct(correction(:basil, via: messenger))
+}
+
+test "with no via, a friend who's about to drop the correction is passed over" {
+  is_turned_overnight = each(true, false)
+  var town = lane([:agnes, :clara, :basil, :digby], 3, clerk_trusters: [:clara, :digby])
+  if is_turned_overnight { town.character(:clara).need = 1 }
+  var game = Game.new(town).at_next_noon()
+  for listener in [Resident.clara, :digby] { game.visit(:correct(correction(listener))) }
+
+  // Clara will either catch four geese from Agnes, or swap her "not 3" for the Clerk's "not 4".
+  _ = game.end_turn()
+  game.visit(:embellish(:agnes))
+  _ = game.end_turn()
+  if not is_turned_overnight { game.visit(:correct(correction(:clara, :four_geese))) }
+
+  expect visit_for("correct basil 3", game) == visit_for("correct basil 3 via digby", game)
 }
 
 test "one command corrects two people, and one prompt follows" with scenarios {
