@@ -1,14 +1,14 @@
 // Reads what the player types. Whether a visit is allowed is for the game to say.
 import ./game { Visit }
 import ./post { Messenger }
-import ./round { Round }
+import ./request { VisitRequest }
 import ./story { Version }
 import ./town { Resident }
 
 pub type Query = map | moves | forecast | who(Resident) | hint | help
 
 // A command that moves the game on, and so can be rehearsed.
-pub type Action = visits(Round) | end
+pub type Action = visits(VisitRequest) | end
 
 pub type Command = act(Action) | query(Query) | rehearse(first: Action?) | back | keep | drop | quit
 
@@ -102,19 +102,19 @@ fn VisitWords.looks_like_list(self) -> Bool {
   has_more and kind_of(@names[0]) is :name | :stray
 }
 
-fn parse_tell(words: VisitWords) -> Round {
+fn parse_tell(words: VisitWords) -> VisitRequest {
   if words.names.is_empty() or words.ending.size > 1 { fail Mistake.bad_tell }
   residents = words.residents()
   version = words.ending.first().map(geese => parse_version(geese))
-  Round { residents, errand: :tell(version) }
+  VisitRequest { residents, errand: :tell(version) }
 }
 
-fn parse_embellish(words: VisitWords) -> Round {
+fn parse_embellish(words: VisitWords) -> VisitRequest {
   if words.names.is_empty() or not words.ending.is_empty() { fail Mistake.bad_embellish }
-  Round { residents: words.residents(), errand: :embellish }
+  VisitRequest { residents: words.residents(), errand: :embellish }
 }
 
-fn parse_correct(words: VisitWords) -> Round {
+fn parse_correct(words: VisitWords) -> VisitRequest {
   if words.names.size + words.ending.size < 2 { fail Mistake.bad_correct }
 
   // With no number, any name but the first may have been meant for one, as in "correct agnes
@@ -133,7 +133,7 @@ fn parse_correct(words: VisitWords) -> Round {
     else => fail Mistake.bad_correct
   }
 
-  Round { residents, errand: :correct(version, messenger) }
+  VisitRequest { residents, errand: :correct(version, messenger) }
 }
 
 fn parse_resident(word: Str) -> Resident {

@@ -4,7 +4,7 @@ import ./fixtures { correction, visit_for }
 import ./game { Game }
 import ./narration
 import ./playing { Exchange, clerk_day_1, gossip_day_1, no_such_name, not_all_names }
-import ./round { Errand }
+import ./request { Errand }
 import ./town { Town }
 
 fn read(line: Str) -> Visit { visit_for(line, Game.new(Town.of_strangers())) }
@@ -30,7 +30,7 @@ expect parse(" TRY  c O 4") == :rehearse(visiting([:olive], :correct(:four_geese
 expect read("drop it") fails :unknown_command
 
 fn visiting(residents: [Resident], errand: Errand) -> Action {
-  :visits(Round { residents, errand })
+  :visits(VisitRequest { residents, errand })
 }
 
 test "a visit command takes several names, in the order typed" {

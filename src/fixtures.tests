@@ -116,9 +116,9 @@ pub fn clerk_decisions(number: Int) -> List<Game> {
 
 // The one visit that this line asks for, whether or not the game would allow it.
 pub fn visit_for(line: Str, game: Game) -> Visit {
-  :act(:visits(round)) = commands.parse(line) else panic("that isn't a visit")
-  [who] = round.residents else panic("that's several visits")
-  round.errand.visit_to(who, game)
+  :act(:visits(request)) = commands.parse(line) else panic("that isn't a visit")
+  [who] = request.residents else panic("that's several visits")
+  request.errand.visit_to(who, game)
 }
 
 // Types a correction, pays no more visits, and returns what the next noon's bulletin says of it.

@@ -30,7 +30,7 @@ fn play(edit game: Game, level: Level) -> List<Visit> {
   var made = List<Visit>()
   for _ in 0..game.visits_left() {
     visit = best_visit(game, level) else break
-    game = after(game, visit)
+    game = with_visit(game, visit)
     made.push(visit)
   }
 
@@ -40,7 +40,7 @@ fn play(edit game: Game, level: Level) -> List<Visit> {
 fn best_visit(game: Game, level: Level) -> Visit? {
   var best: Visit? = none, best_worth = worth(game, level)
   for visit in game.legal_visits() {
-    visit_worth = worth(after(copy game, visit), level)
+    visit_worth = worth(with_visit(copy game, visit), level)
     if visit_worth > best_worth {
       best = visit
       best_worth = visit_worth
@@ -50,7 +50,7 @@ fn best_visit(game: Game, level: Level) -> Visit? {
   best
 }
 
-fn after(take game: Game, visit: Visit) -> Game {
+fn with_visit(take game: Game, visit: Visit) -> Game {
   game.visit(visit) catch _ { panic("the computer only tries legal visits") }
   game
 }

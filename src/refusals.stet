@@ -4,7 +4,7 @@ import ./game { Game, Refusal }
 import ./narration { messenger_name }
 import ./post { Correction }
 import ./prose { names, wrap }
-import ./round { Refused, Round }
+import ./request { Refused, VisitRequest }
 
 pub fn explain(game: Game, refusal: Refusal) -> Text {
   wrap(match refusal {
@@ -31,18 +31,18 @@ pub fn explain(game: Game, refusal: Refusal) -> Text {
   })
 }
 
-// The reason is the one that holds after the round's earlier visits, which weren't really made. So
-// it supposes them, unless the visit alone would be refused in the very same words.
-pub fn explain_round(game: Game, round: Round, refused: Refused) -> Text {
+// The reason is the one that holds after the request's earlier visits, which weren't really made.
+// So it supposes them, unless the visit alone would be refused in the very same words.
+pub fn explain_request(game: Game, request: VisitRequest, refused: Refused) -> Text {
   reason = explain(refused.trial, refused.reason)
-  if round.residents.size == 1 { return reason }
+  if request.residents.size == 1 { return reason }
   if refused.reason == :no_visits_left {
     left = game.visits_left().with_noun("visit", "visits")
     return "You have only {left} left today, so none of these was made."
   }
 
   reply = "{reason}\nThat rules out the visit to {refused.who.title}, so none of these was made."
-  alone = game.refusal(round.errand.visit_to(refused.who, game))
+  alone = game.refusal(request.errand.visit_to(refused.who, game))
   if alone is some(refusal) and explain(game, refusal) == reason { return reply }
   "Suppose you had just visited {names(refused.earlier)}.\n{reply}"
 }

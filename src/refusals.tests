@@ -12,8 +12,8 @@ import ./town { Resident }
 
 // What the player is told if this command is refused.
 fn refusal_of(game: Game, line: Str) -> Text? {
-  :act(:visits(round)) = commands.parse(line) else panic("that isn't a visit")
-  _ = round.plan(game) catch refused { return explain_round(game, round, refused) }
+  :act(:visits(request)) = commands.parse(line) else panic("that isn't a visit")
+  _ = request.plan(game) catch refused { return explain_request(game, request, refused) }
   none
 }
 
@@ -307,8 +307,8 @@ test "a refusal's reason is true as things stand, or after just the visits that 
   var rng = random.new(number)
   for game in turn_starts(number) {
     form = draw_form(game, edit rng) else continue
-    :act(:visits(round)) = commands.parse(form.line("agnes")) else panic("that's a visit")
-    (version, via): (Version?, Messenger) = match round.errand {
+    :act(:visits(request)) = commands.parse(form.line("agnes")) else panic("that's a visit")
+    (version, via): (Version?, Messenger) = match request.errand {
       :tell(named) => (named, :clerk)
       :embellish => (none, :clerk)
       :correct(named, messenger) => (named, messenger else :clerk)

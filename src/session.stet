@@ -9,7 +9,7 @@ import ./narration
 import ./opponent { Level }
 import ./refusals
 import ./rehearsal { Rehearsal, Step }
-import ./round { Round }
+import ./request { VisitRequest }
 import ./town_map
 
 const votes_are_in = "The votes are in. Type back, keep or drop."
@@ -58,8 +58,8 @@ fn player_turn(edit game: Game, edit input: io.Reader) {
   Console.print(advice.situation(game))
   while game.visits_left() > 0 {
     match ask_command(edit input, prompt(game)) {
-      :act(:visits(round)) => {
-        visits = plan_round(game, round) else continue
+      :act(:visits(request)) => {
+        visits = plan_request(game, request) else continue
         for visit in visits { pay(edit game, visit) }
       }
       :act(:end) => return
@@ -87,9 +87,9 @@ fn prompt(game: Game) -> Text {
 }
 
 // Says why, and returns none, if any of the visits can't be made.
-fn plan_round(game: Game, round: Round) -> List<Visit>? {
-  visits = round.plan(game) catch refused {
-    Console.print(refusals.explain_round(game, round, refused))
+fn plan_request(game: Game, request: VisitRequest) -> List<Visit>? {
+  visits = request.plan(game) catch refused {
+    Console.print(refusals.explain_request(game, request, refused))
     return none
   }
 
@@ -146,8 +146,8 @@ fn rehearse_action(edit rehearsal: Rehearsal, action: Action) -> Bool {
   }
 
   match action {
-    :visits(round) => {
-      visits = plan_round(rehearsal.game, round) else return false
+    :visits(request) => {
+      visits = plan_request(rehearsal.game, request) else return false
       for visit in visits { rehearse_step(edit rehearsal, :visit(visit)) }
     }
     :end => rehearse_step(edit rehearsal, :end)

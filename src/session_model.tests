@@ -52,7 +52,7 @@ fn Script.pay(edit self, visit: Visit) {
 }
 
 // A command with one name or more, and what its visits would do if they were typed one to a line.
-data DrawnRound {
+data DrawnCommand {
   form: CommandForm,
   names: List<Text> = [],
   residents: List<Resident> = [],
@@ -60,41 +60,41 @@ data DrawnRound {
   after: Game,
 }
 
-fn DrawnRound.line(self) -> Text { @form.line(@names.join(" ")) }
+fn DrawnCommand.line(self) -> Text { @form.line(@names.join(" ")) }
 
-fn DrawnRound.next_visit(self, who: Resident) -> Visit { visit_for(@form.line(who.name), @after) }
+fn DrawnCommand.next_visit(self, who: Resident) -> Visit { visit_for(@form.line(who.name), @after) }
 
 // Draws a command whose visits are all legal, or returns none if nobody can be visited.
-fn Script.draw_round(edit self) -> DrawnRound? {
-  var round = DrawnRound { form: try draw_form(@game, edit @rng), after: @game }
+fn Script.draw_command(edit self) -> DrawnCommand? {
+  var command = DrawnCommand { form: try draw_form(@game, edit @rng), after: @game }
   for _ in 0..2 + @rng.below(2) {
-    open = Resident.all.filter(who => round.after.refusal(round.next_visit(who)) is none)
+    open = Resident.all.filter(who => command.after.refusal(command.next_visit(who)) is none)
     who = @rng.choice(open) else break
-    visit = round.next_visit(who)
-    round.after.visit(visit)
-    round.residents.push(who)
-    round.visits.push(visit)
-    round.names.push(who.name.first_bytes(1 + @rng.below(5)))
+    visit = command.next_visit(who)
+    command.after.visit(visit)
+    command.residents.push(who)
+    command.visits.push(visit)
+    command.names.push(who.name.first_bytes(1 + @rng.below(5)))
   }
 
-  round
+  command
 }
 
 // Types legal visits and then one that isn't, all in one command.
 fn Script.overreach(edit self) {
-  var round = @draw_round() else return
+  var command = @draw_command() else return
   who = Resident.all[@rng.below(25)]
-  refusal = round.after.refusal(round.next_visit(who)) else return
-  round.names.push(who.name)
-  @answer(round.line())
-  if round.names.size > @game.visits_left() {
+  refusal = command.after.refusal(command.next_visit(who)) else return
+  command.names.push(who.name)
+  @answer(command.line())
+  if command.names.size > @game.visits_left() {
     left = @game.visits_left().with_noun("visit", "visits")
     @print("You have only {left} left today, so none of these was made.")
   } else {
-    reason = refusals.explain(round.after, refusal)
-    alone = @game.refusal(visit_for(round.form.line(who.name), @game))
+    reason = refusals.explain(command.after, refusal)
+    alone = @game.refusal(visit_for(command.form.line(who.name), @game))
     if alone.map(objection => refusals.explain(@game, objection)) != reason {
-      @print("Suppose you had just visited {prose.names(round.residents)}.")
+      @print("Suppose you had just visited {prose.names(command.residents)}.")
     }
 
     @print(reason)
@@ -187,15 +187,15 @@ fn Script.rehearse_step(edit self, prefix: Str) -> Step {
   step
 }
 
-fn Script.rehearse_round(edit self, prefix: Str) -> List<Step> {
-  round = @draw_round() else return [@rehearse_step(prefix)]
-  @answer(prefix + round.line())
-  for visit in round.visits {
+fn Script.rehearse_command(edit self, prefix: Str) -> List<Step> {
+  command = @draw_command() else return [@rehearse_step(prefix)]
+  @answer(prefix + command.line())
+  for visit in command.visits {
     @pay(visit)
     @finish_step(:visit(visit))
   }
 
-  round.visits.map(visit => Step.visit(visit))
+  command.visits.map(visit => Step.visit(visit))
 }
 
 fn Script.finish_step(edit self, step: Step) {
@@ -226,7 +226,7 @@ fn Script.rehearse(edit self) -> List<Step> {
   match @rng.below(3) {
     0 => @answer("try")
     1 => steps.push(@rehearse_step("try "))
-    else => steps += @rehearse_round("try ")
+    else => steps += @rehearse_command("try ")
   }
 
   @set_aside = real
@@ -244,7 +244,7 @@ fn Script.rehearse(edit self) -> List<Step> {
         if undone is none { @print("Nothing to take back.") } else { @print_forecast_ending() }
       }
       3..=7 if not @game.is_over() => steps.push(@rehearse_step(""))
-      8 if not @game.is_over() => steps += @rehearse_round("")
+      8 if not @game.is_over() => steps += @rehearse_command("")
       9 => @overreach()
       else => @dawdle()
     }
@@ -289,9 +289,9 @@ fn Script.player_turn(edit self) {
     }
 
     if @rng.below(3) == 0 { @overreach() }
-    if @rng.below(3) == 0 and @draw_round() is some(round) {
-      @answer(round.line())
-      for visit in round.visits { @pay(visit) }
+    if @rng.below(3) == 0 and @draw_command() is some(command) {
+      @answer(command.line())
+      for visit in command.visits { @pay(visit) }
       continue
     }
 

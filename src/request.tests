@@ -6,7 +6,7 @@ import ./playing { clerk_day_2, gossip_day_1, same_as_lines }
 fn first_morning() -> Game { Game.new(lane([:agnes, :basil, :clara, :digby], 2)) }
 
 fn tell(residents: [Resident]) -> List<Visit> {
-  Round { residents, errand: :tell(none) }.plan(first_morning())
+  VisitRequest { residents, errand: :tell(none) }.plan(first_morning())
 }
 
 test "someone who has just been told can tell the next person, but not the one before" {
@@ -14,7 +14,7 @@ test "someone who has just been told can tell the next person, but not the one b
   expect tell([:clara, :basil]) fails Refused { who: :clara, reason: :too_few_voices(_, _), .. }
 }
 
-test "a round is refused for the first visit that can't be made" {
+test "a request is refused for the first visit that can't be made" {
   expect tell([:basil, :basil, :clara]) fails Refused { who: :basil, reason: :not_open(_), .. }
   expect tell([:basil, :clara, :digby]) fails Refused { who: :digby, reason: :no_visits_left, .. }
 }
@@ -40,8 +40,8 @@ test "a default version depends on the visits before it" {
   _ = game.end_turn()
 
   errand: Errand = :tell(none)
-  expect Round { residents: [:clara], errand }.plan(game) == [:tell(:clara, :three_geese)]
-  expect Round { residents: [:basil, :clara], errand }.plan(game)
+  expect VisitRequest { residents: [:clara], errand }.plan(game) == [:tell(:clara, :three_geese)]
+  expect VisitRequest { residents: [:basil, :clara], errand }.plan(game)
     == [:tell(:basil, :four_geese), :tell(:clara, :four_geese)]
 }
 

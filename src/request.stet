@@ -8,10 +8,10 @@ import ./town { Resident }
 // What a visit is for. A version or a messenger that's none is left to the game.
 pub type Errand = tell(version: Version?) | embellish | correct(version: Version, via: Messenger?)
 
-// One visit to each of these residents, in order.
-pub data Round { residents: List<Resident>, errand: Errand }
+// What one visit command asks for: a visit to each of these residents, in order.
+pub data VisitRequest { residents: List<Resident>, errand: Errand }
 
-// A round's first visit that can't be made, who comes before it, and the game as those earlier
+// A request's first visit that can't be made, who comes before it, and the game as those earlier
 // visits would leave it.
 pub data Refused { who: Resident, reason: Refusal, earlier: List<Resident>, trial: Game }
 
@@ -50,9 +50,9 @@ spec fn is_as_asked(visit: Visit, errand: Errand, who: Resident) -> Bool {
   }
 }
 
-// Tries the whole round on a copy of the game, so that each visit sees what the earlier ones did,
-// and a round that's refused partway costs nothing.
-pub fn Round.plan(self, game: Game) -> List<Visit> {
+// Tries the whole request on a copy of the game, so that each visit sees what the earlier ones did,
+// and a request that's refused partway costs nothing.
+pub fn VisitRequest.plan(self, game: Game) -> List<Visit> {
   claim fails == (one_to_a_line(game, @errand, @residents) is none)
   claim if succeeds { result.size == @residents.size }
   claim if succeeds {
