@@ -9,10 +9,10 @@ data TakenStep { step: Step, before: Game }
 pub type Rehearsal { pub readonly game: Game, history: List<TakenStep> = [] }
   // Each step led just where it would have if it had really been taken.
   claim every at in 1..@history.size {
-    after(@history[at - 1].before, @history[at - 1].step) == @history[at].before
+    after_step(@history[at - 1].before, @history[at - 1].step) == @history[at].before
   }
 
-  claim if @history.last() is some(last) { after(last.before, last.step) == @game }
+  claim if @history.last() is some(last) { after_step(last.before, last.step) == @game }
 
   // However many steps are taken or taken back, they lead from the same real game.
   claim every method { identical(@start(), (old self).start()) }
@@ -36,9 +36,11 @@ spec fn Rehearsal.start(self) -> Game {
   if @history.first() is some(first) { first.before } else { @game }
 }
 
-// The game once a step has really been taken, or none if it can't be. This is only for claims, and
-// is written apart from `advance`.
-fn after(take game: Game, step: Step) -> Game? {
+// The game once a step has really been taken, or none if it can't be. It's the model that the
+// claims hold `advance` to, so keep the two apart. Only claims call it, but it isn't a spec
+// function because it calls methods that edit the game, and the prover won't let a spec function
+// assume that such a call returns.
+fn after_step(take game: Game, step: Step) -> Game? {
   if game.is_over() { return none }
   if step is :visit(visit) {
     game.visit(visit) catch _ { return none }

@@ -21,7 +21,9 @@ spec fn one_to_a_line(game: Game, errand: Errand, residents: [Resident]) -> Game
   after_line(try one_to_a_line(game, errand, residents[..residents.size - 1]), errand, last)
 }
 
-// This is only for claims.
+// The game once this resident has been visited on a line of their own, or none if that's refused.
+// Only claims call this. It isn't a spec function because it calls `Game.visit`, which edits the
+// game, and the prover won't let a spec function assume that such a call returns.
 fn after_line(take game: Game, errand: Errand, who: Resident) -> Game? {
   game.visit(errand.visit_to(who, game)) catch _ { return none }
   game
