@@ -1,9 +1,10 @@
 import cli
 import io
+import ./dialog { Left }
 import ./game { Game }
 import ./narration
 import ./opponent { Level }
-import ./session { Left, Seat }
+import ./session { Seat }
 import ./town { Town }
 
 // The Limping Correction: a contest between a juicy headline and its correction.
