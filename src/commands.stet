@@ -62,24 +62,15 @@ fn parse_words(words: [Str]) -> Command {
   }
 }
 
-// A stray word has no letter at its start and no digit, like a lone "&" or ",". A number may be
-// signed or mistyped, like "+3" or "3,".
-type WordKind = name | via | number | stray
-
-fn kind_of(word: Str) -> WordKind {
-  if word == "via" { return :via }
-  if word[0].is_letter() { return :name }
-  if word.bytes.any(c => c.is_digit()) { :number } else { :stray }
-}
-
 // The words after a visit command's verb, cut where its names end.
 type VisitWords { names: [Str], ending: [Str] }
 
-// The first word is always taken for a name, and the names end at the next word of any other kind.
-// So "correct olive & jonah 3" has one name, and is asked for a number in place of its "&".
+// The first word is always taken for a name. The names then end at "via", or at a word that doesn't
+// begin with a letter, whether or not it's a number. So "correct olive & jonah 3" has one name, and
+// is asked for a number in place of its "&".
 fn VisitWords.new(words: [Str]) -> VisitWords {
   for at in 1..words.size {
-    if kind_of(words[at]) != :name {
+    if not could_be_name(words[at]) {
       return VisitWords { names: words[..at], ending: words[at..] }
     }
   }
@@ -98,8 +89,15 @@ fn VisitWords.resident(self, name: Str) -> Resident {
 
 // "olive zed" and "zed & olive" do, but "zed 3" and "3 olive" don't.
 fn VisitWords.looks_like_list(self) -> Bool {
-  has_more = @names.size > 1 or (@ending.first() is some(word) and kind_of(word) == :stray)
-  has_more and kind_of(@names[0]) is :name | :stray
+  has_more = @names.size > 1 or (@ending.first() is some(word) and is_stray(word))
+  has_more and (could_be_name(@names[0]) or is_stray(@names[0]))
+}
+
+fn could_be_name(word: Str) -> Bool { word[0].is_letter() and word != "via" }
+
+// It's neither a word nor a number, like a lone "&" or ",". "+3" and "3," count as numbers.
+fn is_stray(word: Str) -> Bool {
+  not word[0].is_letter() and not word.bytes.any(c => c.is_digit())
 }
 
 fn parse_tell(words: VisitWords) -> VisitRequest {

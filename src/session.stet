@@ -70,15 +70,14 @@ fn player_turn(edit game: Game, edit input: io.Reader) {
 // Answers the command, and returns any steps to take for real.
 fn respond(game: Game, command: Command, edit input: io.Reader) -> List<Step> {
   match command {
-    :act(action) => dialog.plan_steps(game, action)
-    :query(query) => {
-      Console.print(advice.answer(game, query))
-      []
-    }
-    :rehearse(first) => rehearsal_loop.run(game, first, edit input)
-    :back | :keep | :drop => fail Objection { words: "You aren't rehearsing. Type try to start." }
+    :act(action) => return dialog.plan_steps(game, action)
+    :rehearse(first) => return rehearsal_loop.run(game, first, edit input)
+    :query(query) => Console.print(advice.answer(game, query))
+    :back | :keep | :drop => Console.print("You aren't rehearsing. Type try to start.")
     :quit => fail Left {}
   }
+
+  []
 }
 
 fn computer_turn(edit game: Game, level: Level) {
